@@ -1,0 +1,147 @@
+// The search for the other five bells' paths.
+//
+// It goes down the line a row at a time, and keeps the best way that it knows of reaching each
+// order. That never loses an order that can be reached, but it can walk into a repeat that another
+// way would have missed. So a flawed weave is tried again a few times, with more left to chance.
+import random
+import ./line { Line }
+import ./orders { order_after, order_count, rounds_order }
+import ./plait { Plait }
+import ./row { Change }
+import ./texture { Texture }
+
+// Six changes can bring any order back to rounds. The other two leave room to step around a repeat.
+pub const max_added_rows = 8
+
+const max_attempts = 8
+
+pub data Options {
+  texture: Texture = :flowing,
+
+  // Variation 0 follows the texture strictly, and each of the others is a different roll of the
+  // dice.
+  variation: u16 = 0,
+
+  // Whether rows may be added after the line's end, so as to finish in rounds.
+  brings_home: Bool = true,
+}
+
+pub fn weave(line: Line, options: Options) -> Plait {
+  claim result.rows.size >= line.places.size
+  claim every i, place in line.places { result.rows[i].bells[place] == line.bell() }
+
+  Plait.along(line, propose(line, options))
+}
+
+// What a weave is judged by, most important first. Less is better, and false is less than true.
+data Flaws { repeats: Int, is_unfinished: Bool, length: Int }
+Flaws is Ordered
+
+data Proposal { changes: List<Change>, flaws: Flaws }
+
+fn propose(line: Line, options: Options) -> List<Change> {
+  if line.places.size == 1 { return [] }
+  can_finish = options.brings_home or line.places.last() == line.places[0]
+  var best = attempt(line, options, 0)
+  for number in 1..max_attempts {
+    if best.flaws.repeats == 0 and not (can_finish and best.flaws.is_unfinished) { break }
+    other = attempt(line, options, number)
+    if other.flaws < best.flaws { best = other }
+  }
+
+  best.changes
+}
+
+fn attempt(line: Line, options: Options, number: Int) -> Proposal {
+  var search = Search(options, number)
+  last = line.places.size - 1
+  for i in 1..=last {
+    allowed = Change.all.filter(change => change.moves(line.places[i - 1]) == line.places[i])
+    search.advance(allowed, may_finish: i == last)
+  }
+
+  var best = search.best_so_far()
+  for _ in 0..(if options.brings_home { max_added_rows } else { 0 }) {
+    if not best.flaws.is_unfinished { break }
+    search.advance(Change.all, may_finish: true)
+    longer = search.best_so_far()
+    if longer.flaws < best.flaws { best = longer }
+  }
+
+  best
+}
+
+// The last row of a partial weave. `parent` is where the step before it is, in the layer above.
+data Step { order: Int, change: Change, parent: Int, repeats: Int, cost: Int }
+
+type Search {
+  // There's a layer for each row, with at most one step for each order.
+  layers: List<List<Step>>,
+
+  // How awkward each change is after each other one.
+  awkwardness: List<List<Int>>,
+
+  // The most that chance adds to the cost of a change.
+  whim: Int,
+  dice: random.Rng,
+}
+
+fn Search.new(options: Options, attempt_number: Int) -> Search {
+  start = Step { order: rounds_order, change: :hold_16, parent: 0, repeats: 0, cost: 0 }
+  Search {
+    layers: [[start]],
+    awkwardness: Change.all.map(
+      previous => Change.all.map(next => options.texture.awkwardness(previous, next))
+    ),
+    whim: (if options.variation == 0 { 0 } else { 14 }) + 8 * attempt_number,
+    dice: random.stream(options.variation, attempt_number),
+  }
+}
+
+// Adds a row, by trying each allowed change after each step of the last layer.
+fn Search.advance(edit self, allowed: [Change], may_finish: Bool = false) {
+  depth = @layers.size - 1
+  var whims = List<Int>()
+  for _ in allowed { whims.push(@dice.below(@whim + 1)) }
+
+  var best: List<Step?> = List.filled(order_count, none)
+  var heard_by = List.filled(order_count, -1)
+  for parent, from in @layers[depth] {
+    @mark_history(parent, edit heard_by)
+    for i, change in allowed {
+      order = order_after(from.order, change)
+      is_repeat = heard_by[order] == parent and not (may_finish and order == rounds_order)
+      repeats = from.repeats + (if is_repeat { 1 } else { 0 })
+      cost = from.cost + @awkwardness[Int(from.change)][Int(change)] + whims[i]
+      if best[order] is some(rival) and (rival.repeats, rival.cost) <= (repeats, cost) { continue }
+      best[order] = Step { order, change, parent, repeats, cost }
+    }
+  }
+
+  @layers.push(best.filter_map(step => step))
+}
+
+// Writes `tip`, which is a position in the last layer, at each order that its weave has rung.
+fn Search.mark_history(self, tip: Int, edit heard_by: [Int]) {
+  var position = tip
+  for _, layer in reverse @layers {
+    heard_by[layer[position].order] = tip
+    position = layer[position].parent
+  }
+}
+
+fn Search.best_so_far(self) -> Proposal {
+  last = @layers.size - 1
+  tip = @layers[last].min_by(step => (step.repeats, step.order != rounds_order, step.cost))
+    else panic("every step of a line has a change")
+
+  var changes = List<Change>(), step = tip
+  for depth in reverse 0..last {
+    changes.push(step.change)
+    step = @layers[depth][step.parent]
+  }
+
+  changes.reverse()
+  flaws = Flaws { repeats: tip.repeats, is_unfinished: tip.order != rounds_order, length: last }
+  Proposal { changes, flaws }
+}

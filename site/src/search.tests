@@ -1,0 +1,162 @@
+import ./line { snap }
+import ./row { Place, Row, rounds }
+
+const as_drawn = Options { brings_home: false }
+
+fn figures(plait: Plait) -> List<Text> { plait.rows.map(row => row.figures()) }
+
+fn straight(place: Place, row_count: Size) -> Line { snap(List.filled(row_count, place)) }
+
+fn wander(seed: Int, row_count: Int) -> Line {
+  var dice = random.new(seed)
+  var places: List<Place> = [dice.below(6)]
+  for i in 1..row_count { places.push((places[i - 1] + dice.below(3) - 1).clamp(0, 5)) }
+  snap(places)
+}
+
+test "a line out to the back and home again gives Plain Hunt, as ringers know it" {
+  plait = weave(snap([0, 1, 2, 3, 4, 5, 5, 4, 3, 2, 1, 0, 0]), Options {})
+  expect figures(plait).join(" ")
+    == "123456 214365 241635 426153 462513 645231 654321 563412 536142 351624 315264 132546 123456"
+}
+
+test "a line of one row is just rounds" {
+  expect figures(weave(snap([4]), Options {})) == ["123456"]
+}
+
+// With a bell fixed in third place, two bells can be ordered in 2 ways and three in 6.
+test "a bell that stays in third place leaves twelve orders, and all are used before any repeats" {
+  whole = weave(straight(2, 13), as_drawn)
+  expect whole.comes_round() and whole.repeat_count() == 0
+  expect weave(straight(2, 20), as_drawn).repeat_count() == 7
+}
+
+test "a bell that stays in second place leaves 24 orders, and the search finds them all" (
+  texture: Texture,
+) {
+  plait = weave(straight(1, 25), Options { ..as_drawn, texture })
+  expect plait.comes_round() and plait.repeat_count() == 0
+}
+
+test "rows are added only when that's allowed, and no more than the way home takes" {
+  line = snap([0, 1, 2, 3])
+  expect weave(line, as_drawn).rows.size == 4
+  plait = weave(line, Options {})
+  expect plait.comes_round() and plait.path_of(1) == [0, 1, 2, 3, 2, 1, 0]
+}
+
+test "long wandering lines come round with no repeats" {
+  for seed in 0..30 {
+    options = Options { texture: Texture.all[seed % 3], variation: u16(seed) }
+    plait = weave(wander(seed, 61), options)
+    expect plait.comes_round() and plait.repeat_count() == 0
+    expect plait.rows.size <= 61 + max_added_rows
+  }
+}
+
+test "each texture moves the bells in its own way" {
+  line = wander(1, 40)
+  (flowing, dodging, calm) = (paths(line, :flowing), paths(line, :dodging), paths(line, :calm))
+  expect count_turns(dodging) > 2 * count_turns(flowing)
+  expect count_steps(calm) * 3 < count_steps(flowing) * 2
+}
+
+fn paths(line: Line, texture: Texture) -> List<List<Place>> {
+  plait = weave(line, Options { texture })
+  rounds.bells.map(bell => plait.path_of(bell))
+}
+
+fn count_steps(paths: [List<Place>]) -> Int {
+  var count = 0
+  for path in paths {
+    for i in 1..path.size { count += (path[i] - path[i - 1]).abs() }
+  }
+
+  count
+}
+
+fn count_turns(paths: [List<Place>]) -> Int {
+  var count = 0
+  for path in paths {
+    for i in 2..path.size {
+      if path[i] == path[i - 2] and path[i] != path[i - 1] { count += 1 }
+    }
+  }
+
+  count
+}
+
+// The slow model, which tries every weave. It gives the fewest repeats, and whether the best weave
+// with that many fails to come round.
+fn least_flaws(line: Line, edit rows: List<Row>) -> (Int, Bool) {
+  if rows.size == line.places.size {
+    is_finished = rows.last() == rounds
+    repeats = rows.size - Set.of(rows.map(row => row.figures())).size
+    return (if is_finished { repeats - 1 } else { repeats }, not is_finished)
+  }
+
+  var least = (rows.size + line.places.size, true)
+  for change in Change.all {
+    next = rows[rows.size - 1].after(change)
+    if next.bells[line.places[rows.size]] != line.bell() { continue }
+    rows.push(next)
+    flaws = least_flaws(line, edit rows)
+    if flaws < least { least = flaws }
+    _ = rows.pop()
+  }
+
+  least
+}
+
+test "on short lines, the search does as well as trying every weave" {
+  set_time_limit(2m)
+  for seed in 0..120 {
+    line = wander(seed, 2 + seed % 7)
+    plait = weave(line, Options { ..as_drawn, texture: Texture.all[seed % 3] })
+    var rows: List<Row> = [rounds]
+    expect (plait.repeat_count(), not plait.comes_round()) == least_flaws(line, edit rows)
+  }
+}
+
+// Backtracks, for up to `budget` rows, in search of a weave that rings no order twice.
+fn can_avoid_repeats(line: Line, edit rows: List<Row>, edit budget: Int) -> Bool {
+  if rows.size == line.places.size { return true }
+  if budget == 0 { return false }
+  budget -= 1
+  for change in Change.all {
+    next = rows[rows.size - 1].after(change)
+    if next.bells[line.places[rows.size]] != line.bell() { continue }
+    if rows.size == line.places.size - 1 and next == rounds { return true }
+    if rows.has(next) { continue }
+    rows.push(next)
+    if can_avoid_repeats(line, edit rows, edit budget) { return true }
+    _ = rows.pop()
+  }
+
+  false
+}
+
+// A bell that lingers in the middle leaves the others very few orders, so these are the hard lines.
+fn linger(seed: Int) -> Line {
+  var dice = random.new(seed), places = List<Place>()
+  for _ in 0..4 {
+    places.extend(List.filled(Size(1 + dice.below(12)), 1 + dice.below(4)))
+  }
+
+  snap(places)
+}
+
+test "on cramped lines, a slower search that backtracks can't avoid the repeats either" {
+  set_time_limit(2m)
+  var flawed_count = 0
+  for seed in 0..120 {
+    line = linger(seed)
+    plait = weave(line, Options { ..as_drawn, texture: Texture.all[seed % 3] })
+    if plait.repeat_count() == 0 { continue }
+    flawed_count += 1
+    var rows: List<Row> = [rounds], budget = 10_000
+    expect not can_avoid_repeats(line, edit rows, edit budget)
+  }
+
+  expect flawed_count >= 10
+}
