@@ -50,8 +50,14 @@ h1 em { display: block; color: var(--brass) }
 
 .intro p { margin: 0; color: var(--faint) }
 
+.desk { position: sticky; top: 1.5rem; display: grid; gap: 1.25rem }
+.toolbar { display: grid; gap: 0.5rem }
+.edit-buttons { display: flex; gap: 0.5rem }
+.edit-buttons button { flex: 1 }
+
 @media (max-width: 52rem) {
   .page { grid-template-columns: minmax(0, 32rem); gap: 1rem; padding: 1rem 0.5rem }
+  .desk { position: static }
 }
 
 /* The loom. It's 470 units wide, of which the SVG has 288, and its lengths match src/sheet.stet. */
@@ -73,7 +79,12 @@ h1 em { display: block; color: var(--brass) }
   width: calc(288 * var(--unit));
   margin: 0 0 calc(10 * var(--unit)) calc(32 * var(--unit));
   overflow: visible;
+  cursor: crosshair;
+  touch-action: none;
 }
+
+/* Shapes come and go during a stroke, so the pointer must hold on to the sheet itself. */
+.lanes * { pointer-events: none }
 
 .lanes path { stroke-linecap: round; stroke-linejoin: round }
 .pegs { stroke: #454d6b; stroke-width: 3 }
@@ -99,6 +110,25 @@ h1 em { display: block; color: var(--brass) }
 
 .knot { fill: var(--night) }
 .end-knot { stroke: var(--chalk); stroke-width: 3 }
+
+.ink { fill: none; stroke: var(--chalk); stroke-width: 1.5; stroke-linejoin: round; opacity: 0.7 }
+.slip { fill: var(--sheet); stroke: var(--chalk); stroke-width: 1.5 }
+.slip-trail { stroke: var(--chalk); stroke-width: 1.5; stroke-dasharray: 0 5; opacity: 0.8 }
+
+.invitation {
+  position: absolute;
+  top: calc(195 * var(--unit));
+  left: calc(76 * var(--unit));
+  width: calc(200 * var(--unit));
+  margin: 0;
+  padding: 0.5rem;
+  background: var(--sheet);
+  font: italic calc(21 * var(--unit)) / 1.3 var(--font-heading);
+  text-align: center;
+  pointer-events: none;
+}
+
+.redrawing .rows { opacity: 0.15 }
 
 .rows {
   position: absolute;

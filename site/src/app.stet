@@ -1,13 +1,17 @@
+import ./controls { EditButtons }
 import ./loom { Loom }
 
 view Page() {
   <main class="page dark">
-    <header class="intro">
-      <h1>"One Bell’s " <em>"Wandering Line"</em></h1>
-      <p>
-        "Draw the path of one bell through six. The page weaves the other five around it, and rings the result."
-      </p>
-    </header>
+    <div class="desk">
+      <header class="intro">
+        <h1>"One Bell’s " <em>"Wandering Line"</em></h1>
+        <p>
+          "Drag down from any bell to draw its path. The page weaves the other five around it, and rings the result."
+        </p>
+      </header>
+      <div class="toolbar"><EditButtons/></div>
+    </div>
     <Loom/>
   </main>
 }

@@ -15,6 +15,16 @@ pub fn Design.line(self) -> List<Place> {
   if @drawing.is_empty() { [] } else { snap(@drawing).places }
 }
 
+// The rows in which snapping had to move the line.
+pub fn Design.slips(self) -> List<Int> {
+  var rows = List<Int>()
+  for row, place in @line() {
+    if place != @drawing[row] { rows.push(row) }
+  }
+
+  rows
+}
+
 // An empty sheet shows rounds alone.
 pub fn Design.plait(self) -> Plait {
   claim if not @drawing.is_empty() {

@@ -22,3 +22,28 @@ pub fn drawn_path(tab: BrowserTab, bell: Int) -> List<Int> {
 
   places
 }
+
+pub const lanes = css(".lanes")
+
+// A place and a row are both counted from 1, as on the page.
+pub fn x_of(place: Int) -> F64 { F64(48 * place - 24) }
+
+pub fn y_of(row: Int) -> F64 { F64(57 + 27 * row) }
+
+// Presses at the first (place, row), and moves through the others without letting go.
+pub fn begin_stroke(tab: BrowserTab, corners: [(Int, Int)]) {
+  for i, (place, row) in corners {
+    tab.point_at(lanes, x_of(place), y_of(row))
+    if i == 0 { tab.pointer_down() }
+  }
+}
+
+pub fn draw(tab: BrowserTab, corners: [(Int, Int)]) {
+  begin_stroke(tab, corners)
+  tab.pointer_up()
+}
+
+// The part of a bell's path that was drawn, which leaves out any rows that the page added.
+pub fn knotted_path(tab: BrowserTab, bell: Int) -> List<Int> {
+  drawn_path(tab, bell)[..tab.count(css(".knot"))]
+}

@@ -2,36 +2,57 @@
 import ./bells { Bells }
 import ./figures { Figures }
 import ./sheet
-import ./strands { Knots, Strands }
-import ./stroke { max_drawn_rows }
+import ./strands { Knots, LoneStrand, Slips, Strands }
+import ./stroke { Point, max_drawn_rows }
 import ./studio
 
-// There's always some room to go on below the line, until it's as long as it can be.
-live open_rows = (studio.line.size + 6).clamp(28, max_drawn_rows)
+// There's always room to go on below the line, until it's as long as it can be. The sheet doesn't
+// shrink during a stroke, since that could scroll it away from under the pen.
+live open_rows = (max(studio.line.size, studio.current.drawing.size) + 6).clamp(28, max_drawn_rows)
 live row_count = max(@open_rows, studio.plait.rows.size)
 
+fn point_of(event: PointerEvent) -> Point {
+  scale = F64(sheet.width) / event.width
+  sheet.point_at(event.x * scale, event.y * scale)
+}
+
 pub view Loom() {
-  <div class="loom">
-    <Figures plait={studio.plait} own_bell={studio.bell} drawn_count={studio.line.size}/>
+  <div class="loom" class.redrawing={studio.is_redrawing}>
+    <Figures
+      plait={studio.plait}
+      own_bell={studio.current.bell()}
+      drawn_count={studio.current.drawing.size}
+    />
     <svg
       class="lanes"
       viewBox="0 0 {sheet.width} {sheet.height(@row_count)}"
       role="img"
       aria-label="The sheet"
+      on.pointerdown={if event.button == 0 { studio.put_pen_down(event.id, point_of(event)) }}
+      on.pointermove={studio.move_pen(event.id, point_of(event))}
+      on.pointerup={studio.lift_pen(event.id)}
+      on.pointercancel={studio.lose_pen(event.id)}
     >
-      <Pegs row_count={@open_rows}/>
-      if studio.bell is some(bell) {
-        <Strands plait={studio.plait} own_bell={bell}/>
-        <Knots line={studio.line} bell={bell}/>
-      }
+      for row in 1..@open_rows { <path class="pegs" d={sheet.pegs(row)}/> }
+      <Picture/>
       <Bells own_bell={studio.bell}/>
+      <polyline class="ink" points={sheet.polyline(studio.ink)}/>
     </svg>
+    if studio.line.size <= 1 {
+      <p class="invitation">"Take hold of a bell, and drag a zigzag down the page."</p>
+    }
   </div>
 }
 
-// A dot at each place of each row that can be drawn in.
-view Pegs(row_count: Int) {
-  for row in 1..row_count {
-    <path class="pegs" d={sheet.pegs(row)}/>
+// The plait, or while the pen is changing the line, that line alone.
+view Picture() {
+  bell = studio.bell else return
+
+  if studio.is_redrawing {
+    <LoneStrand line={studio.line} bell={bell}/>
+  } else {
+    <Strands plait={studio.plait} own_bell={bell}/>
   }
+  <Slips design={studio.draft}/>
+  <Knots line={studio.line} bell={bell}/>
 }

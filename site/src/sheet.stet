@@ -1,6 +1,7 @@
 // Where things are on the sheet, in the units of its SVG. style.css lines the figures up with
 // these.
 import ./row { Place, bell_count }
+import ./stroke { Point }
 
 const lane_width = 48
 const row_height = 27
@@ -15,6 +16,22 @@ pub fn x_of(place: Place) -> Int { place * lane_width + lane_width / 2 }
 pub fn y_of(row: Int) -> Int { first_row_y + row * row_height }
 
 pub fn height(row_count: Int) -> Int { y_of(row_count) - row_height / 2 }
+
+pub fn point_at(x: F64, y: F64) -> Point {
+  Point { across: (x - F64(x_of(0))) / F64(lane_width), down: (y - F64(y_of(0))) / F64(row_height) }
+}
+
+// The points as the `points` attribute of a <polyline> takes them.
+pub fn polyline(points: [Point]) -> Text {
+  var text = ""
+  for point in points {
+    x = F64(x_of(0)) + point.across * F64(lane_width)
+    y = F64(y_of(0)) + point.down * F64(row_height)
+    text.add("{x.to_fixed(1)},{y.to_fixed(1)} ")
+  }
+
+  text
+}
 
 // A stroke of no length at each place of a row, which a round cap turns into a dot.
 pub fn pegs(row: Int) -> Text {

@@ -1,4 +1,5 @@
 // The colored strands of a plait.
+import ./design { Design }
 import ./plait { Plait }
 import ./row { Bell, Place, rounds }
 import ./sheet
@@ -34,4 +35,21 @@ pub view Knots(line: [Place], bell: Bell) {
       />
     }
   </g>
+}
+
+pub view LoneStrand(line: [Place], bell: Bell) {
+  <g class="bell-{bell} own">
+    <path class="strand whole" d={sheet.strand(line, 0, line.size - 1)}/>
+  </g>
+}
+
+// Wherever snapping moved the line, a ring shows where it was drawn.
+pub view Slips(design: Design) {
+  live line = design.line()
+
+  for row in design.slips() {
+    (x, y) = (sheet.x_of(design.drawing[row]), sheet.y_of(row))
+    <path class="slip-trail" d="M {sheet.x_of(@line[row])} {y} H {x}"/>
+    <circle class="slip" cx={x} cy={y} r="5"/>
+  }
 }

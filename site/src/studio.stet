@@ -1,8 +1,66 @@
 // The design that's being worked on, and what follows from it.
+import extra/undo
 import ./design { Design, welcome }
+import ./stroke { Drawing, Point, Stroke }
+
+// A stroke that's under way, and the pointer that's making it.
+data Pen { pointer_id: Int, stroke: Stroke }
 
 pub var current: Design = welcome
+var history = undo.History<Design>.new()
+var pen: Pen? = none
 
 pub live plait = @current.plait()
-pub live bell = @current.bell()
-pub live line = @current.line()
+pub live can_undo = @history.can_undo()
+pub live can_redo = @history.can_redo()
+
+// The design as it would be if the pen were lifted now. Nothing is woven until it is.
+pub live draft = if @pen is some(pen) {
+  with_drawing(pen.stroke.drawn_over(@current.drawing))
+} else {
+  @current
+}
+
+pub live is_redrawing = @draft != @current
+pub live bell = @draft.bell()
+pub live line = @draft.line()
+pub live ink: List<Point> = @pen?.stroke.points else []
+
+fn with_drawing(drawing: Drawing) -> Design { Design { ..@current, drawing } }
+
+// Makes one step that Undo can take back.
+fn change_to(design: Design) {
+  @pen = none
+  if design != @current { @history.record(replace(edit @current, design)) }
+}
+
+pub fn clear() { change_to(with_drawing([])) }
+
+pub fn go_back() {
+  @pen = none
+  @history.undo(edit @current)
+}
+
+pub fn go_forward() {
+  @pen = none
+  @history.redo(edit @current)
+}
+
+// Only one pointer draws at a time, so a second finger or a resting palm is ignored.
+pub fn put_pen_down(pointer_id: Int, point: Point) {
+  if @pen is some(pen) and pen.pointer_id != pointer_id { return }
+  @pen = Pen { pointer_id, stroke: Stroke(point) }
+}
+
+pub fn move_pen(pointer_id: Int, point: Point) {
+  if edit @pen is some(pen) and pen.pointer_id == pointer_id { pen.stroke.move_to(point) }
+}
+
+pub fn lift_pen(pointer_id: Int) {
+  if @pen?.pointer_id == pointer_id { change_to(@draft) }
+}
+
+// The browser has taken the pointer away, so its stroke is forgotten.
+pub fn lose_pen(pointer_id: Int) {
+  if @pen?.pointer_id == pointer_id { @pen = none }
+}

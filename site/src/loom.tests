@@ -1,0 +1,116 @@
+import test_tabs { css, open_blank_tab, open_tab }
+import ./helpers {
+  begin_stroke, draw, drawn_path, knotted_path, lanes, rows, written_path, x_of, y_of,
+}
+
+with test_tabs
+
+test "a zigzag from a bell becomes that bell's line, and the others are woven around it" {
+  tab = open_tab("/")
+  draw(tab, [(4, 1), (6, 3), (2, 7), (4, 9)])
+  expect knotted_path(tab, 4) == [4, 5, 6, 5, 4, 3, 2, 3, 4]
+  expect tab.count(css(".slip")) == 0 and tab.texts(css(".bell.own")) == ["4"]
+  expect rows(tab).last() == "123456"
+  for bell in 1..=6 { expect drawn_path(tab, bell) == written_path(tab, bell) }
+}
+
+test "a leap is snapped to single steps, and rings show where it was drawn" {
+  tab = open_tab("/")
+  draw(tab, [(1, 1), (1, 2), (4, 3), (4, 6)])
+  expect knotted_path(tab, 1) == [1, 1, 2, 3, 4, 4]
+  expect tab.count(css(".slip")) == 2
+  for row in [3, 4] {
+    expect tab.count(css(".slip[cx='168'][cy='{57 + 27 * row}']")) == 1
+  }
+}
+
+test "the line follows the pen alone, and the others come when it's lifted" {
+  tab = open_tab("/")
+  begin_stroke(tab, [(1, 1), (3, 3)])
+  expect tab.count(css(".whole")) == 1 and drawn_path(tab, 1) == [1, 2, 3]
+  expect tab.attribute(css(".ink"), "points")?.trim().ends_with("120.0,138.0") == true
+  tab.pointer_up()
+  expect tab.count(css(".whole")) == 6
+}
+
+test "a line can be reshaped, carried on and cut short" {
+  tab = open_tab("/")
+  draw(tab, [(3, 1), (3, 5)])
+  draw(tab, [(3, 3), (4, 3)])
+  expect knotted_path(tab, 3) == [3, 3, 4, 3, 3]
+  draw(tab, [(1, 7)])
+  expect knotted_path(tab, 3) == [3, 3, 4, 3, 3, 2, 1]
+  draw(tab, [(1, 7), (3, 5), (3, 4)])
+  expect knotted_path(tab, 3) == [3, 3, 4, 3]
+}
+
+test "the rows that the page adds are labeled, and have no knots" {
+  tab = open_tab("/")
+  draw(tab, [(1, 1), (4, 4)])
+  expect written_path(tab, 1) == [1, 2, 3, 4, 3, 2, 1] and tab.count(css(".knot")) == 4
+  expect tab.texts(css(".added .note")) == ["added", "added", "home"]
+}
+
+test "every repeated order is marked with the row that first had it, and nothing else is" {
+  tab = open_tab("/")
+  draw(tab, [(3, 1), (3, 20)])
+  shown = rows(tab)
+  var expected = List<Text>(), numbers = List<Text>()
+  for i, row in shown[..shown.size - 1] {
+    first = shown[..i].find(row) else continue
+    expected.push("repeats {first + 1}")
+    numbers.push("{i + 1}")
+  }
+
+  expect expected.size >= 7 and shown.last() == "123456"
+  expect tab.texts(css(".repeat .note")) == expected
+  expect tab.texts(css(".repeat .row-number")) == numbers
+}
+
+test "Clear leaves an invitation, and Undo and Redo go a stroke at a time" {
+  tab = open_tab("/")
+  expect tab.is_disabled("Undo") and tab.count(css(".invitation")) == 0
+  tab.click("Clear")
+  expect rows(tab) == ["123456"] and tab.is_visible(css(".invitation")) and tab.is_disabled("Clear")
+  draw(tab, [(6, 1), (4, 3), (5, 4)])
+  tab.click("Undo")
+  expect rows(tab) == ["123456"]
+  tab.click("Redo")
+  expect knotted_path(tab, 6) == [6, 5, 4, 5] and tab.is_disabled("Redo")
+}
+
+test "hovering, a right click and a tap on a bell all leave the line alone" {
+  tab = open_tab("/")
+  before = rows(tab)
+  tab.point_at(lanes, x_of(1), y_of(9))
+  tab.right_click(lanes)
+  draw(tab, [(5, 0)])
+  expect rows(tab) == before and tab.is_disabled("Undo")
+}
+
+test "the sheet grows under the pen, as far as 61 rows" {
+  tab = open_tab("/")
+  tab.resize(1280, 3000)
+  expect tab.count(css(".pegs")) == 28
+  draw(tab, [(1, 1), (6, 30), (1, 70)])
+  expect tab.count(css(".knot")) == 61
+  expect tab.count(css(".pegs")) == 60
+}
+
+test "a finger draws, a second one is ignored, and an interrupted stroke is forgotten" {
+  tab = open_blank_tab()
+  tab.add_touch_screen()
+  tab.visit("/")
+  tab.finger_down(lanes, x_of(1), y_of(1))
+  tab.finger_down(lanes, x_of(6), y_of(8), finger: 2)
+  tab.finger_move(lanes, x_of(5), y_of(9), finger: 2)
+  tab.finger_up(finger: 2)
+  tab.finger_move(lanes, x_of(4), y_of(4))
+  tab.finger_up()
+  expect knotted_path(tab, 1) == [1, 2, 3, 4]
+
+  tab.finger_down(lanes, x_of(6), y_of(1))
+  tab.finger_move(lanes, x_of(3), y_of(4))
+  tab.cancel_touch()
+  expect knotted_path(tab, 1) == [1, 2, 3, 4] and tab.count(css(".whole")) == 6
+}
