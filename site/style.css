@@ -25,11 +25,11 @@ body { background: none }
 .bell-5 { --wool: #7f9fff }
 .bell-6 { --wool: #d890f0 }
 
-/* The page */
+/* The page has three columns, and then two, and on a phone just one. */
 
 .page {
   display: grid;
-  grid-template-columns: minmax(0, 20rem) clamp(28rem, 56vh, 36rem);
+  grid-template: "desk loom settings" / minmax(0, 20rem) clamp(28rem, 56vh, 36rem) minmax(0, 17rem);
   justify-content: center;
   align-items: start;
   gap: 2.5rem;
@@ -37,27 +37,67 @@ body { background: none }
   padding: 1.5rem;
   background: radial-gradient(70rem 40rem at 50% -8rem, #272c48, transparent) no-repeat var(--night);
   color: var(--chalk);
+  font-size: 0.9375rem;
 }
 
-h1 {
-  margin: 0 0 0.75rem;
-  font-size: 2.6rem;
-  font-weight: 400;
-  line-height: 1.05;
-}
+.desk, .settings { position: sticky; top: 1.5rem; display: grid; gap: 1.5rem }
+.desk { grid-area: desk }
+.loom { grid-area: loom }
+.settings { grid-area: settings }
 
+h1 { margin: 0.5rem 0 0.9rem; font-size: 2.7rem; font-weight: 400; line-height: 1.05 }
 h1 em { display: block; color: var(--brass) }
+h2 { margin: 0; font-size: 1.25rem; font-weight: 400 }
+.intro p { margin: 0; font-size: 1rem }
+.hint { margin: 0; color: var(--faint); font-size: 0.85rem }
 
-.intro p { margin: 0; color: var(--faint) }
-
-.desk { position: sticky; top: 1.5rem; display: grid; gap: 1.25rem }
 .toolbar { display: grid; gap: 0.5rem }
 .edit-buttons { display: flex; gap: 0.5rem }
-.edit-buttons button { flex: 1 }
+.edit-buttons button, .segmented button { flex: 1 }
+.segmented { display: flex; width: auto }
 
-@media (max-width: 52rem) {
-  .page { grid-template-columns: minmax(0, 32rem); gap: 1rem; padding: 1rem 0.5rem }
-  .desk { position: static }
+.settings section { display: grid; gap: 0.6rem }
+
+.verdict { display: grid; gap: 0.6rem }
+.verdict p { display: grid; grid-template-columns: 1.1rem 1fr; gap: 0.6rem; margin: 0 }
+.verdict svg { margin-top: 0.2rem; color: var(--faint) }
+.verdict .good svg { color: var(--home) }
+.verdict .flawed svg { color: var(--alarm) }
+
+@media (max-width: 68rem) {
+  .page {
+    grid-template: "desk loom" auto "settings loom" 1fr / minmax(0, 20rem) minmax(26rem, 32rem);
+    gap: 1.75rem;
+  }
+
+  .desk, .settings { position: static }
+}
+
+@media (max-width: 47rem) {
+  .page {
+    grid-template: "intro" "loom" "verdict" "settings" / minmax(0, 32rem);
+    gap: 1.25rem;
+    padding: 0.75rem 0.5rem 6rem;
+  }
+
+  .desk { display: contents }
+  .intro { grid-area: intro }
+  .verdict { grid-area: verdict }
+  .intro, .verdict, .settings { padding-inline: 0.5rem }
+  h1 { margin-bottom: 0.5rem; font-size: 1.7rem }
+  h1 em { display: inline }
+
+  .toolbar {
+    position: fixed;
+    z-index: 1;
+    inset: auto 0 0;
+    grid-auto-flow: column;
+    padding: 0.6rem 0.75rem;
+    background: var(--night);
+    box-shadow: 0 -1px var(--rule);
+  }
+
+  .toolbar button { height: 2.75rem }
 }
 
 /* The loom. It's 470 units wide, of which the SVG has 288, and its lengths match src/sheet.stet. */
@@ -106,6 +146,16 @@ h1 em { display: block; color: var(--brass) }
   stroke: var(--sheet);
   stroke-width: calc(var(--thickness) + 5px);
   stroke-linecap: butt;
+}
+
+/* The other five grow down from their bells. */
+@media (prefers-reduced-motion: no-preference) {
+  .woven { animation: weave-in 0.9s ease-out }
+}
+
+@keyframes weave-in {
+  from { clip-path: inset(-10px -10px 100%) view-box }
+  to { clip-path: inset(-10px -10px 0%) view-box }
 }
 
 .knot { fill: var(--night) }

@@ -1,4 +1,5 @@
-import ./controls { EditButtons }
+import widgets/toasts
+import ./controls { EditButtons, Verdict, WeaveSettings }
 import ./loom { Loom }
 
 view Page() {
@@ -11,7 +12,12 @@ view Page() {
         </p>
       </header>
       <div class="toolbar"><EditButtons/></div>
+      <Verdict/>
     </div>
     <Loom/>
+    <div class="settings">
+      <WeaveSettings/>
+    </div>
+    <toasts.ToastList/>
   </main>
 }

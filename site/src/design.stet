@@ -34,6 +34,25 @@ pub fn Design.plait(self) -> Plait {
   search.weave(if @drawing.is_empty() { snap([0]) } else { snap(@drawing) }, @options)
 }
 
+const variations_to_try = 6
+
+// The same line with another weave around it that's no worse, if a few tries can find one.
+pub fn Design.rewoven(self) -> Design? {
+  claim if result is some(other) { other.drawing == @drawing }
+
+  plait = @plait()
+  var other = self
+  for _ in 0..variations_to_try {
+    other.options.variation = other.options.variation +% 1
+    rival = other.plait()
+    is_as_good = rival.repeat_count() <= plait.repeat_count()
+      and (rival.comes_round() or not plait.comes_round())
+    if rival != plait and is_as_good { return other }
+  }
+
+  none
+}
+
 // What a visitor sees first.
 pub const welcome = Design {
   drawing: [1, 2, 3, 4, 5, 5, 4, 3, 4, 3, 2, 1, 0, 0, 1, 2, 1, 2, 3, 3, 2, 1, 1],
@@ -43,3 +62,4 @@ expect Design {}.plait().rows.size == 1 and Design {}.bell() is none
 expect welcome.bell() == 2 and welcome.line() == welcome.drawing
 expect welcome.plait().comes_round() and welcome.plait().repeat_count() == 0
 expect welcome.plait().rows.size == welcome.drawing.size
+expect Design { drawing: [0] }.rewoven() is none

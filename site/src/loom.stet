@@ -51,7 +51,8 @@ view Picture() {
   if studio.is_redrawing {
     <LoneStrand line={studio.line} bell={bell}/>
   } else {
-    <Strands plait={studio.plait} own_bell={bell}/>
+    // A new key plays the weaving's animation again.
+    <Strands key={studio.current.options} plait={studio.plait} own_bell={bell}/>
   }
   <Slips design={studio.draft}/>
   <Knots line={studio.line} bell={bell}/>

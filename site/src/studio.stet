@@ -1,7 +1,10 @@
 // The design that's being worked on, and what follows from it.
 import extra/undo
+import widgets/toasts
 import ./design { Design, welcome }
+import ./search { Options }
 import ./stroke { Drawing, Point, Stroke }
+import ./texture { Texture }
 
 // A stroke that's under way, and the pointer that's making it.
 data Pen { pointer_id: Int, stroke: Stroke }
@@ -35,6 +38,21 @@ fn change_to(design: Design) {
 }
 
 pub fn clear() { change_to(with_drawing([])) }
+
+pub fn set_texture(texture: Texture) { set_options(Options { ..@current.options, texture }) }
+
+pub fn set_brings_home(brings_home: Bool) {
+  set_options(Options { ..@current.options, brings_home })
+}
+
+fn set_options(options: Options) { change_to(Design { ..@current, options }) }
+
+pub fn weave_again() {
+  match @current.rewoven() {
+    some(design) => change_to(design)
+    none => toasts.show("The search found no other weave as good as this one.")
+  }
+}
 
 pub fn go_back() {
   @pen = none

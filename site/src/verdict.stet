@@ -1,0 +1,61 @@
+// What the page says about a plait, in words.
+import ./design { Design }
+import ./plait { Plait }
+
+pub type Mood = good | flawed | neutral
+
+pub data Remark { mood: Mood, text: Text }
+
+pub fn remarks(design: Design, plait: Plait) -> List<Remark> {
+  if design.drawing.size <= 1 {
+    return [Remark { mood: :neutral, text: "There’s nothing to weave until a line is drawn." }]
+  }
+
+  var found: List<Remark> = [on_finish(design, plait), on_repeats(plait)]
+  slip_count = design.slips().size
+  if slip_count > 0 { found.push(on_slips(slip_count)) }
+  found
+}
+
+fn on_finish(design: Design, plait: Plait) -> Remark {
+  if not plait.comes_round() {
+    return Remark {
+      mood: :flawed,
+      text: "It doesn’t finish in the starting order. {why_unfinished(design)}",
+    }
+  }
+
+  added_count = plait.rows.size - design.drawing.size
+  ending = if added_count == 0 { "" } else { ", with {added_count} added after your line" }
+  Remark { mood: :good, text: "It’s home in the starting order at row {plait.rows.size}{ending}." }
+}
+
+fn why_unfinished(design: Design) -> Text {
+  line = design.line()
+  if design.options.brings_home or line.last() == line[0] {
+    "The search found no way home without an extra repeat."
+  } else {
+    "For that, your line has to end under bell {line[0] + 1}."
+  }
+}
+
+fn on_repeats(plait: Plait) -> Remark {
+  count = plait.repeat_count()
+  if count == 0 {
+    return Remark { mood: :good, text: "No order is repeated along the way." }
+  }
+
+  rows = count.with_noun("row repeats", "rows repeat")
+  Remark {
+    mood: :flawed,
+    text: "{rows} an earlier order, marked in red. A line that roams more leaves the others more room.",
+  }
+}
+
+fn on_slips(count: Int) -> Remark {
+  rows = count.with_noun("row was", "rows were")
+  Remark {
+    mood: :neutral,
+    text: "{rows} snapped, since a bell moves just one place at a time. Rings show where you drew.",
+  }
+}
