@@ -52,11 +52,13 @@ h2 { margin: 0; font-size: 1.25rem; font-weight: 400 }
 .hint { margin: 0; color: var(--faint); font-size: 0.85rem }
 
 .toolbar { display: grid; gap: 0.5rem }
+.ring { height: 3rem; font-size: 1.1rem }
 .edit-buttons { display: flex; gap: 0.5rem }
 .edit-buttons button, .segmented button { flex: 1 }
 .segmented { display: flex; width: auto }
 
 .settings section { display: grid; gap: 0.6rem }
+.pace { display: grid; grid-template-columns: minmax(0, 1fr) auto; align-items: center; gap: 0.75rem }
 
 .verdict { display: grid; gap: 0.6rem }
 .verdict p { display: grid; grid-template-columns: 1.1rem 1fr; gap: 0.6rem; margin: 0 }
@@ -98,6 +100,8 @@ h2 { margin: 0; font-size: 1.25rem; font-weight: 400 }
   }
 
   .toolbar button { height: 2.75rem }
+  .toolbar { grid-template-columns: 1fr auto }
+  .edit-buttons button { padding-inline: 0.6rem }
 }
 
 /* The loom. It's 470 units wide, of which the SVG has 288, and its lengths match src/sheet.stet. */
@@ -211,3 +215,32 @@ h2 { margin: 0; font-size: 1.25rem; font-weight: 400 }
 .repeat .note { color: var(--alarm); font-style: normal }
 .finish { background: #8fe0b017 }
 .finish .note { color: var(--home); font-style: normal }
+
+/* Ringing */
+
+.rows li[aria-current] { background: #ffffff1c }
+.rows .repeat[aria-current] { background: #ff5d5d55 }
+.figures .struck { color: var(--wool); font-weight: 800; scale: 1.4 }
+
+.light { fill: var(--wool); stroke: white; stroke-width: 2.5 }
+.ripple { fill: var(--wool); opacity: 0 }
+
+@media (prefers-reduced-motion: no-preference) {
+  .ripple { animation: ripple 0.4s ease-out }
+  .swing-left { animation: swing-left 1s ease-in-out }
+  .swing-right { animation: swing-right 1s ease-in-out }
+}
+
+@keyframes ripple { from { scale: 0.4; opacity: 0.8 } }
+
+@keyframes swing-left {
+  12% { rotate: 20deg; filter: brightness(1.3) }
+  45% { rotate: -10deg }
+  75% { rotate: 4deg }
+}
+
+@keyframes swing-right {
+  12% { rotate: -20deg; filter: brightness(1.3) }
+  45% { rotate: 10deg }
+  75% { rotate: -4deg }
+}

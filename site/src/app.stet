@@ -1,6 +1,9 @@
 import widgets/toasts
-import ./controls { EditButtons, Verdict, WeaveSettings }
+import ./controls { EditButtons, RingButton, SoundSettings, Verdict, WeaveSettings }
 import ./loom { Loom }
+import ./speaker { Speaker, WebAudio }
+
+with Speaker = WebAudio {}
 
 view Page() {
   <main class="page dark">
@@ -11,12 +14,13 @@ view Page() {
           "Drag down from any bell to draw its path. The page weaves the other five around it, and rings the result."
         </p>
       </header>
-      <div class="toolbar"><EditButtons/></div>
+      <div class="toolbar"><RingButton/><EditButtons/></div>
       <Verdict/>
     </div>
     <Loom/>
     <div class="settings">
       <WeaveSettings/>
+      <SoundSettings/>
     </div>
     <toasts.ToastList/>
   </main>

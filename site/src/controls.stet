@@ -1,8 +1,20 @@
 // The buttons and settings around the sheet.
 import icons { Icon }
+import ./ringing
 import ./studio
 import ./texture { Texture }
+import ./tone { Voice }
 import ./verdict
+
+pub view RingButton() {
+  <button class="primary ring" disabled={not ringing.can_ring} on.click={ringing.start_or_stop()}>
+    if ringing.is_ringing {
+      <Icon name={icons.square}/>"Stop"
+    } else {
+      <Icon name={icons.bell_ring}/>"Ring it"
+    }
+  </button>
+}
 
 pub view EditButtons() {
   <div class="edit-buttons">
@@ -47,14 +59,51 @@ pub view WeaveSettings() {
     <button disabled={studio.current.drawing.size <= 1} on.click={studio.weave_again()}>
       <Icon name={icons.shuffle}/>"Weave again"
     </button>
-    <label>
-      <input
-        type="checkbox"
-        role="switch"
-        checked={@options.brings_home}
-        on.change={studio.set_brings_home(checked)}
-      />
-      "Add rows to get home"
-    </label>
+    <Switch
+      label="Add rows to get home"
+      is_on={@options.brings_home}
+      on.flip={studio.set_brings_home(value)}
+    />
   </section>
+}
+
+pub view SoundSettings() {
+  <section>
+    <h2>"The sound"</h2>
+    <div class="segmented" role="group" aria-label="Bells">
+      for voice in Voice.all {
+        <button aria-pressed={voice == ringing.voice} on.click={ringing.set_voice(voice)}>
+          {voice.label}
+        </button>
+      }
+    </div>
+    <div class="pace">
+      <input
+        type="range"
+        aria-label="Pace"
+        min="20"
+        max="70"
+        value={ringing.rows_a_minute}
+        on.input={ringing.set_pace(value)}
+      />
+      <span class="hint">"{ringing.rows_a_minute} rows a minute"</span>
+    </div>
+    <Switch
+      label="Make my bell louder"
+      is_on={ringing.brings_out_own_bell}
+      on.flip={ringing.set_brings_out_own_bell(value)}
+    />
+    <Switch
+      label="Ring after I draw"
+      is_on={ringing.rings_after_drawing}
+      on.flip={ringing.set_rings_after_drawing(value)}
+    />
+  </section>
+}
+
+view Switch(label: Str, is_on: Bool, on.flip: Bool) {
+  <label>
+    <input type="checkbox" role="switch" checked={is_on} on.change={on.flip(checked)}/>
+    {label}
+  </label>
 }

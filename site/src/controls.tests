@@ -56,7 +56,7 @@ test "each texture and each new weave moves the others, and leaves the line wher
     seen.push(rows(tab).join(" "))
   }
 
-  expect tab.texts(css("[aria-pressed=true]")) == ["Calm"]
+  expect tab.texts(css("[aria-pressed=true]")) == ["Calm", "Tower bells"]
   tab.click("Undo")
   expect rows(tab).join(" ") == seen[3]
 }

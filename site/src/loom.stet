@@ -1,6 +1,9 @@
 // The sheet on which the line is drawn and the plait is shown.
 import ./bells { Bells }
 import ./figures { Figures }
+import ./ringing
+import ./row { rounds }
+import ./score { Blow }
 import ./sheet
 import ./strands { Knots, LoneStrand, Slips, Strands }
 import ./stroke { Point, max_drawn_rows }
@@ -16,12 +19,20 @@ fn point_of(event: PointerEvent) -> Point {
   sheet.point_at(event.x * scale, event.y * scale)
 }
 
+// A stroke that changes the line rings it, and a tap on a bell sounds that bell.
+fn finish_stroke(event: PointerEvent) {
+  is_tap_on_bell = not studio.ink.is_empty() and studio.ink.all(point => point.row() == 0)
+  if studio.lift_pen(event.id) { ringing.ring_new_line() }
+  if is_tap_on_bell { ringing.toll(rounds.bells[point_of(event).place()]) }
+}
+
 pub view Loom() {
   <div class="loom" class.redrawing={studio.is_redrawing}>
     <Figures
       plait={studio.plait}
       own_bell={studio.current.bell()}
       drawn_count={studio.current.drawing.size}
+      blow={ringing.blow}
     />
     <svg
       class="lanes"
@@ -30,12 +41,13 @@ pub view Loom() {
       aria-label="The sheet"
       on.pointerdown={if event.button == 0 { studio.put_pen_down(event.id, point_of(event)) }}
       on.pointermove={studio.move_pen(event.id, point_of(event))}
-      on.pointerup={studio.lift_pen(event.id)}
+      on.pointerup={finish_stroke(event)}
       on.pointercancel={studio.lose_pen(event.id)}
     >
       for row in 1..@open_rows { <path class="pegs" d={sheet.pegs(row)}/> }
       <Picture/>
-      <Bells own_bell={studio.bell}/>
+      <Bells own_bell={studio.bell} strike_counts={ringing.strike_counts}/>
+      if ringing.blow is some(blow) { <Bead key={(blow.row, blow.place)} blow={blow}/> }
       <polyline class="ink" points={sheet.polyline(studio.ink)}/>
     </svg>
     if studio.line.size <= 1 {
@@ -56,4 +68,15 @@ view Picture() {
   }
   <Slips design={studio.draft}/>
   <Knots line={studio.line} bell={bell}/>
+}
+
+// A light on the strand of the bell that has just been struck.
+view Bead(blow: Blow) {
+  <g
+    class="bead bell-{blow.bell}"
+    transform="translate({sheet.x_of(blow.place)} {sheet.y_of(blow.row)})"
+  >
+    <circle class="ripple" r="22"/>
+    <circle class="light" r="8"/>
+  </g>
 }

@@ -74,8 +74,12 @@ pub fn move_pen(pointer_id: Int, point: Point) {
   if edit @pen is some(pen) and pen.pointer_id == pointer_id { pen.stroke.move_to(point) }
 }
 
-pub fn lift_pen(pointer_id: Int) {
-  if @pen?.pointer_id == pointer_id { change_to(@draft) }
+// Returns whether that changed the design.
+pub fn lift_pen(pointer_id: Int) -> Bool {
+  if @pen?.pointer_id != pointer_id { return false }
+  is_changed = @is_redrawing
+  change_to(@draft)
+  is_changed
 }
 
 // The browser has taken the pointer away, so its stroke is forgotten.

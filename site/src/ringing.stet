@@ -1,0 +1,95 @@
+// Ringing the plait, and the settings for how it sounds.
+import widgets/toasts
+import ./design { Design }
+import ./row { Bell, bell_count }
+import ./score { Blow }
+import ./speaker { Speaker, Strike }
+import ./studio
+import ./tone { Voice }
+
+pub type Pace = Int where 20 <= it <= 70
+
+pub var voice = Voice.tower
+pub var rows_a_minute: Pace = 40
+pub var brings_out_own_bell = true
+pub var rings_after_drawing = true
+
+// How often each bell has been struck, which tells it which way to swing.
+pub var strike_counts = [0; 6]
+
+var being_rung = Design {}
+var last_blow: Blow? = none
+
+// What's heard has to be what's shown, so any change to the design ends the ringing.
+pub live is_ringing = ring.running and @being_rung == studio.draft
+pub live blow = if @is_ringing { @last_blow } else { none }
+pub live can_ring = not studio.current.drawing.is_empty()
+
+live beat = 1m / (@rows_a_minute * bell_count)
+
+pub fn set_voice(chosen: Voice) {
+  @voice = chosen
+  _ = Speaker.wake(chosen)
+}
+
+pub fn set_pace(pace: Pace) { @rows_a_minute = pace }
+
+pub fn set_brings_out_own_bell(is_on: Bool) { @brings_out_own_bell = is_on }
+
+pub fn set_rings_after_drawing(is_on: Bool) { @rings_after_drawing = is_on }
+
+pub fn start_or_stop() {
+  if @is_ringing { return ring.stop() }
+  if not @can_ring { return }
+  if not Speaker.wake(@voice) {
+    toasts.show("This browser can’t make sound, so the bells are silent.")
+  }
+
+  ring(0s)
+}
+
+// The pause lets the other five be woven in first.
+pub fn ring_new_line() {
+  if not @rings_after_drawing or studio.current.drawing.size <= 1 { return }
+  _ = Speaker.wake(@voice)
+  ring(700ms)
+}
+
+// Sounds one bell by itself, unless that would spoil a performance.
+pub fn toll(bell: Bell) {
+  if @is_ringing { return }
+  _ = Speaker.wake(@voice)
+  sound(Strike { bell, voice: @voice, loudness: 1.0 })
+}
+
+fn sound(strike: Strike) {
+  Speaker.strike(strike)
+  @strike_counts[strike.bell - 1] += 1
+}
+
+fn loudness_of(bell: Bell) -> F64 {
+  if not @brings_out_own_bell { return 0.7 }
+  if bell == studio.bell { 1.0 } else { 0.45 }
+}
+
+action ring(pause: Duration) {
+  restart if running
+
+  @being_rung = studio.current
+  @last_blow = none
+  var due = Clock.monotonic() + pause, gap: Duration? = none
+  for next in score.blows(studio.plait) {
+    await sleep(due - Clock.monotonic())
+    if @being_rung != studio.draft { return }
+    sound(Strike { bell: next.bell, voice: @voice, loudness: loudness_of(next.bell), gap })
+    @last_blow = next
+
+    // Timing from when a blow was due keeps small delays from adding up. After a long one, the
+    // bells carry on from now, and don't rush to catch up.
+    if Clock.monotonic() - due > @beat { due = Clock.monotonic() }
+    rest = @beat * next.beats_until_next()
+    (due, gap) = (due + rest, rest)
+  }
+
+  await sleep(@beat)
+}

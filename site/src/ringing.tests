@@ -1,0 +1,115 @@
+import test_tabs { BrowserTab, css, open_tab, wait }
+import ./helpers { begin_stroke, draw, rows }
+
+data Listener { has_sound: Bool = true }
+
+Listener is Speaker {
+  fn wake(self, _voice: Voice) -> Bool { @has_sound }
+  fn strike(self, _strike: Strike) {}
+}
+
+with test_tabs, Speaker = Listener {}
+
+fn strikes() -> List<Strike> { Speaker.strike.calls.map(call => call.args.strike) }
+
+fn heard() -> Text { strikes().map(strike => "{strike.bell}").join("") }
+
+test "what's rung is the rows that are shown, once, and then it stops" {
+  tab = open_tab("/")
+  wait(2s)
+  expect heard() == ""
+  tab.click("Ring it")
+  wait(45s)
+  expect heard() == rows(tab).join("") and tab.is_visible("Ring it")
+}
+
+// Forty rows a minute is a blow every 250 ms, and the twelfth blow is followed by a rest.
+test "the blows keep the pace that's shown" {
+  tab = open_tab("/")
+  expect tab.is_visible("40 rows a minute")
+  tab.click("Ring it")
+  wait(3100ms)
+  expect heard().size == 12
+  wait(200ms)
+  expect strikes()[10..].map(strike => strike.gap) == [250ms, 250ms, 500ms]
+
+  tab.type("Pace", "20")
+  wait(1s)
+  expect strikes().last()?.gap == 500ms and heard().size == 15
+}
+
+test "the light, the row and the figure are those of the bell that has just sounded" {
+  tab = open_tab("/")
+  tab.click("Ring it")
+  wait(1850ms)
+  expect heard() == "12345613"
+  expect tab.texts(css("[aria-current] .row-number")) == ["2"]
+    and tab.texts(css(".struck")) == ["3"]
+  expect tab.attribute(css(".bead.bell-3"), "transform") == "translate(72 111)"
+  expect tab.texts(css(".swing-right")) == ["1", "3"]
+}
+
+test "Stop stops it, and it starts again from the top with no second band of ringers" {
+  tab = open_tab("/")
+  tab.click("Ring it")
+  wait(600ms)
+  tab.click("Stop")
+  expect tab.count(css(".bead")) == 0
+  tab.click("Ring it")
+  wait(1100ms)
+  expect heard() == "123" + "12345"
+}
+
+test "a change to the plait stops the ringing" {
+  tab = open_tab("/")
+  tab.click("Ring it")
+  wait(600ms)
+  tab.click(each("Clear", "Calm", "Weave again"))
+  expect tab.is_visible("Ring it") and tab.count(css(".bead")) == 0
+  wait(3s)
+  expect heard() == "123"
+}
+
+test "a new line silences the old one, and is rung when the pen is lifted" {
+  tab = open_tab("/")
+  tab.click("Ring it")
+  wait(600ms)
+  begin_stroke(tab, [(1, 1), (2, 2)])
+  wait(2s)
+  expect heard() == "123"
+  tab.pointer_up()
+  wait(7s)
+  expect rows(tab).size == 3 and heard() == "123" + rows(tab).join("")
+}
+
+test "a new line waits to be asked, if that's been chosen" {
+  tab = open_tab("/")
+  tab.click("Ring after I draw")
+  draw(tab, [(1, 1), (2, 2)])
+  wait(2s)
+  expect heard() == ""
+}
+
+test "a tap on a bell sounds just that bell" {
+  tab = open_tab("/")
+  draw(tab, [(5, 0)])
+  wait(2s)
+  expect heard() == "5"
+}
+
+test "the drawn bell is the louder one, until that's turned off, and the bells can be changed" {
+  tab = open_tab("/")
+  tab.click("Ring it")
+  wait(600ms)
+  tab.click("Make my bell louder")
+  tab.click("Handbells")
+  wait(500ms)
+  expect strikes().map(strike => strike.loudness) == [0.45, 1.0, 0.45, 0.7, 0.7]
+  expect strikes().map(strike => strike.voice.name) == ["tower", "tower", "tower", "hand", "hand"]
+}
+
+test "a browser with no sound says so" with Speaker = Listener { has_sound: false } {
+  tab = open_tab("/")
+  tab.click("Ring it")
+  expect tab.is_visible("This browser can’t make sound, so the bells are silent.")
+}

@@ -1,0 +1,109 @@
+// Where the sound comes out. It's a port, so that a test can listen to what the page rings.
+import browser
+import ./row { Bell, rounds }
+import ./tone { Voice }
+
+pub data Strike {
+  bell: Bell,
+  voice: Voice,
+
+  // From 0 to 1.
+  loudness: F64,
+
+  // How long after the last strike this one belongs, if it's keeping time with that one.
+  gap: Duration? = none,
+}
+
+pub port Speaker {
+  // Gets a voice ready, and says whether the browser can make sound. A browser allows that only
+  // after a click or a key press, so this has to be called by a handler, before it waits.
+  wake(voice: Voice) -> Bool
+  strike(strike: Strike)
+}
+
+// The page's timers are unsteady, so each strike is booked this many seconds ahead on the audio
+// clock.
+const lead_seconds = 0.07
+
+// When to sound a strike. It keeps exact time with the last one, unless the two clocks have drifted
+// too far apart for that, as they do when the page has been held up.
+fn strike_time(now: F64, last_time: F64, gap: Duration?) -> F64 {
+  if gap is some(rest) {
+    in_time = last_time + rest.float_seconds()
+    if now <= in_time <= now + 3.0 * lead_seconds { return in_time }
+  }
+
+  now + lead_seconds
+}
+
+// The audio graph. Each bell is sent to `mixer`, which is heard both directly and through an echo.
+data Belfry { context: AudioContext, mixer: GainNode }
+
+fn build_belfry() -> Belfry {
+  context = AudioContext()
+  (mixer, echo_volume) = (GainNode(context), GainNode(context, gain: 0.45))
+  echo = ConvolverNode(
+    context,
+    buffer: buffer_of(context, [1, 2].map(seed => tone.echo(context.sample_rate, seed))),
+  )
+  limiter = DynamicsCompressorNode(context, threshold: -8, knee: 6)
+  mixer.connect(limiter)
+  mixer.connect(echo).connect(echo_volume).connect(limiter)
+  limiter.connect(context.destination)
+  Belfry { context, mixer }
+}
+
+fn buffer_of(context: AudioContext, channels: [List<F32>]) -> AudioBuffer {
+  buffer = context.create_buffer(channels.size, channels[0].size, context.sample_rate)
+  for i, channel in channels { buffer.copy_to_channel(channel, i) }
+  buffer
+}
+
+var belfry: Belfry? = none
+var sounds = Map<(Voice, Int), AudioBuffer>()
+var last_strike_time = 0.0
+
+pub data WebAudio {}
+
+pub WebAudio is Speaker {
+  fn wake(self, voice: Voice) -> Bool { prepare(voice) }
+  fn strike(self, strike: Strike) { play(strike) }
+}
+
+fn prepare(voice: Voice) -> Bool {
+  if @belfry is none and window.supports("AudioContext") { @belfry = build_belfry() }
+  context = @belfry?.context else return false
+  if context.state != :running { resume(context) }
+  for bell in rounds.bells {
+    if @sounds.has((voice, bell)) { continue }
+    @sounds[(voice, bell)] = buffer_of(context, [tone.samples(voice, bell, context.sample_rate)])
+  }
+
+  true
+}
+
+fn play(strike: Strike) {
+  Belfry { context, mixer } = @belfry else return
+  sound = @sounds.get((strike.voice, strike.bell)) else panic("a voice is woken before it's struck")
+  source = AudioBufferSourceNode(context, buffer: sound)
+
+  // The bells hang from left to right, as they're drawn.
+  panner = StereoPannerNode(context, pan: (F64(strike.bell) - 3.5) / 5.0)
+  source.connect(GainNode(context, gain: strike.loudness)).connect(panner).connect(mixer)
+  @last_strike_time = strike_time(context.current_time, @last_strike_time, strike.gap)
+  source.start(@last_strike_time)
+}
+
+// If the browser refuses, the next `wake` asks again.
+action resume(context: AudioContext) {
+  overlap if running
+
+  await context.resume() catch _ { return }
+}
+
+// A timer that's a little late or early doesn't disturb the beat, and one that's very late restarts
+// it.
+expect strike_time(10.22, 10.0, 250ms) == 10.25
+expect strike_time(10.15, 10.0, 250ms) == 10.25
+expect strike_time(11.0, 10.0, 250ms) == 11.0 + lead_seconds
+expect strike_time(10.1, 10.0, none) == 10.1 + lead_seconds
