@@ -60,6 +60,31 @@ h2 { margin: 0; font-size: 1.25rem; font-weight: 400 }
 .settings section { display: grid; gap: 0.6rem }
 .pace { display: grid; grid-template-columns: minmax(0, 1fr) auto; align-items: center; gap: 0.75rem }
 
+.examples { display: grid; gap: 0.1rem; margin-inline: -0.5rem }
+
+.examples button {
+  display: grid;
+  grid-template-columns: 1.75rem 1fr;
+  align-items: center;
+  gap: 0.75rem;
+  padding: 0.3rem 0.5rem;
+  border-radius: var(--radius);
+  line-height: 1.3;
+  text-align: start;
+}
+
+.examples button:hover { background: #ffffff12 }
+.examples small { display: block; color: var(--faint) }
+.examples svg { width: 1.75rem; height: 2rem; overflow: visible }
+
+.examples path {
+  fill: none;
+  stroke: var(--wool);
+  stroke-width: 2;
+  stroke-linecap: round;
+  vector-effect: non-scaling-stroke;
+}
+
 .verdict { display: grid; gap: 0.6rem }
 .verdict p { display: grid; grid-template-columns: 1.1rem 1fr; gap: 0.6rem; margin: 0 }
 .verdict svg { margin-top: 0.2rem; color: var(--faint) }

@@ -1,5 +1,5 @@
 import widgets/toasts
-import ./controls { EditButtons, RingButton, SoundSettings, Verdict, WeaveSettings }
+import ./controls { EditButtons, Examples, RingButton, SoundSettings, Verdict, WeaveSettings }
 import ./loom { Loom }
 import ./speaker { Speaker, WebAudio }
 
@@ -19,6 +19,7 @@ view Page() {
     </div>
     <Loom/>
     <div class="settings">
+      <Examples/>
       <WeaveSettings/>
       <SoundSettings/>
     </div>

@@ -1,6 +1,8 @@
 // The buttons and settings around the sheet.
 import icons { Icon }
+import ./examples { Example }
 import ./ringing
+import ./sheet
 import ./studio
 import ./texture { Texture }
 import ./tone { Voice }
@@ -41,6 +43,34 @@ pub view Verdict() {
       <p class={remark.mood.name}><Icon name={icon}/><span>{remark.text}</span></p>
     }
   </div>
+}
+
+pub view Examples() {
+  <section>
+    <h2>"Lines to try"</h2>
+    <div class="examples">
+      for example in Example.all {
+        drawing = example.drawing()
+        <button
+          class="plain bell-{drawing[0] + 1}"
+          aria-label={example.label}
+          on.click={
+            studio.set_drawing(drawing)
+            ringing.ring_new_line()
+          }
+        >
+          <svg
+            viewBox="0 {sheet.y_of(0)} {sheet.width} {sheet.y_of(drawing.size - 1) - sheet.y_of(0)}"
+            preserveAspectRatio="none"
+            aria-hidden="true"
+          >
+            <path d={sheet.strand(drawing, 0, drawing.size - 1)}/>
+          </svg>
+          <span>{example.label}<small>{example.hint}</small></span>
+        </button>
+      }
+    </div>
+  </section>
 }
 
 pub view WeaveSettings() {
@@ -94,9 +124,9 @@ pub view SoundSettings() {
       on.flip={ringing.set_brings_out_own_bell(value)}
     />
     <Switch
-      label="Ring after I draw"
-      is_on={ringing.rings_after_drawing}
-      on.flip={ringing.set_rings_after_drawing(value)}
+      label="Ring each new line"
+      is_on={ringing.rings_new_lines}
+      on.flip={ringing.set_rings_new_lines(value)}
     />
   </section>
 }

@@ -60,3 +60,10 @@ test "each texture and each new weave moves the others, and leaves the line wher
   tab.click("Undo")
   expect rows(tab).join(" ") == seen[3]
 }
+
+test "an example replaces the line, and is rung" {
+  tab = open_tab("/")
+  tab.click("Treble Bob")
+  expect written_path(tab, 1).map(place => "{place}").join("") == "1212343456566565434321211"
+  expect tab.is_visible("Stop")
+}

@@ -12,7 +12,7 @@ pub type Pace = Int where 20 <= it <= 70
 pub var voice = Voice.tower
 pub var rows_a_minute: Pace = 40
 pub var brings_out_own_bell = true
-pub var rings_after_drawing = true
+pub var rings_new_lines = true
 
 // How often each bell has been struck, which tells it which way to swing.
 pub var strike_counts = [0; 6]
@@ -36,7 +36,7 @@ pub fn set_pace(pace: Pace) { @rows_a_minute = pace }
 
 pub fn set_brings_out_own_bell(is_on: Bool) { @brings_out_own_bell = is_on }
 
-pub fn set_rings_after_drawing(is_on: Bool) { @rings_after_drawing = is_on }
+pub fn set_rings_new_lines(is_on: Bool) { @rings_new_lines = is_on }
 
 pub fn start_or_stop() {
   if @is_ringing { return ring.stop() }
@@ -50,7 +50,7 @@ pub fn start_or_stop() {
 
 // The pause lets the other five be woven in first.
 pub fn ring_new_line() {
-  if not @rings_after_drawing or studio.current.drawing.size <= 1 { return }
+  if not @rings_new_lines or studio.current.drawing.size <= 1 { return }
   _ = Speaker.wake(@voice)
   ring(700ms)
 }

@@ -84,7 +84,7 @@ test "a new line silences the old one, and is rung when the pen is lifted" {
 
 test "a new line waits to be asked, if that's been chosen" {
   tab = open_tab("/")
-  tab.click("Ring after I draw")
+  tab.click("Ring each new line")
   draw(tab, [(1, 1), (2, 2)])
   wait(2s)
   expect heard() == ""

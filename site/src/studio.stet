@@ -37,7 +37,9 @@ fn change_to(design: Design) {
   if design != @current { @history.record(replace(edit @current, design)) }
 }
 
-pub fn clear() { change_to(with_drawing([])) }
+pub fn set_drawing(drawing: Drawing) { change_to(with_drawing(drawing)) }
+
+pub fn clear() { set_drawing([]) }
 
 pub fn set_texture(texture: Texture) { set_options(Options { ..@current.options, texture }) }
 
