@@ -25,7 +25,8 @@ pub live is_ringing = ring.running and @being_rung == studio.draft
 pub live blow = if @is_ringing { @last_blow } else { none }
 pub live can_ring = not studio.current.drawing.is_empty()
 
-live beat = 1m / (@rows_a_minute * bell_count)
+// Two rows take thirteen beats, counting the rest that follows them.
+live beat = 2m / (@rows_a_minute * (2 * bell_count + 1))
 
 pub fn set_voice(chosen: Voice) {
   @voice = chosen

@@ -23,25 +23,34 @@ test "what's rung is the rows that are shown, once, and then it stops" {
   expect heard() == rows(tab).join("") and tab.is_visible("Ring it")
 }
 
-// Forty rows a minute is a blow every 250 ms, and the twelfth blow is followed by a rest.
-test "the blows keep the pace that's shown" {
+test "a minute has as many rows as the pace says" {
   tab = open_tab("/")
-  expect tab.is_visible("40 rows a minute")
+  tab.click("Ring each new line")
+  tab.click("Plain Bob")
+  pace = each(20, 56)
+  tab.type("Pace", "{pace}")
+  expect tab.is_visible("{pace} rows a minute")
+  tab.click("Ring it")
+  wait(59.9s)
+  expect heard().size == pace * 6
+}
+
+// At forty rows a minute, a pair of rows takes three seconds, which is thirteen beats of 230 ms.
+test "there's a rest after every second row, and the pace can change on the way" {
+  tab = open_tab("/")
   tab.click("Ring it")
   wait(3100ms)
-  expect heard().size == 12
-  wait(200ms)
-  expect strikes()[10..].map(strike => strike.gap) == [250ms, 250ms, 500ms]
+  expect strikes()[10..].map(strike => strike.gap?.ms()) == [230, 230, 461]
 
   tab.type("Pace", "20")
   wait(1s)
-  expect strikes().last()?.gap == 500ms and heard().size == 15
+  expect strikes()[13..].map(strike => strike.gap?.ms()) == [230, 461]
 }
 
 test "the light, the row and the figure are those of the bell that has just sounded" {
   tab = open_tab("/")
   tab.click("Ring it")
-  wait(1850ms)
+  wait(1700ms)
   expect heard() == "12345613"
   expect tab.texts(css("[aria-current] .row-number")) == ["2"]
     and tab.texts(css(".struck")) == ["3"]
