@@ -152,6 +152,9 @@ h2 { margin: 0; font-size: 1.25rem; font-weight: 400 }
   touch-action: none;
 }
 
+.lanes:focus { outline: none }
+.loom:has(.lanes:focus-visible) { outline: 2px solid var(--brass) }
+
 /* Shapes come and go during a stroke, so the pointer must hold on to the sheet itself. */
 .lanes * { pointer-events: none }
 
@@ -224,6 +227,7 @@ h2 { margin: 0; font-size: 1.25rem; font-weight: 400 }
   align-items: center;
   height: calc(27 * var(--unit));
   margin: 0;
+  scroll-margin-block: 8rem;
   line-height: 1;
 }
 

@@ -1,12 +1,13 @@
 import widgets/toasts
 import ./controls { EditButtons, Examples, RingButton, SoundSettings, Verdict, WeaveSettings }
+import ./keys
 import ./loom { Loom }
 import ./speaker { Speaker, WebAudio }
 
 with Speaker = WebAudio {}
 
 view Page() {
-  <main class="page dark">
+  <main class="page dark" on.keydown={keys.press_anywhere(event)}>
     <div class="desk">
       <header class="intro">
         <h1>"One Bell’s " <em>"Wandering Line"</em></h1>

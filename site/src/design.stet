@@ -1,9 +1,9 @@
 // A design is everything that someone chooses. The plait follows from it, and is always the same.
 import ./line { snap }
 import ./plait { Plait }
-import ./row { Bell, Place }
+import ./row { Bell, Place, bell_count }
 import ./search { Options }
-import ./stroke { Drawing }
+import ./stroke { Drawing, max_drawn_rows }
 
 pub data Design { drawing: Drawing = [], options: Options = Options {} }
 
@@ -33,6 +33,16 @@ pub fn Design.plait(self) -> Plait {
 
   search.weave(if @drawing.is_empty() { snap([0]) } else { snap(@drawing) }, @options)
 }
+
+// The drawing with one more row, in which the bell has moved this far right, or as far as it can.
+// On an empty sheet, that's the first row of bell 1's line.
+pub fn Design.stepped(self, sideways: Int) -> Drawing {
+  if @drawing.size == max_drawn_rows { return @drawing }
+  end = @line().last() else return [0]
+  @drawing + [(end + sideways).clamp(0, bell_count - 1)]
+}
+
+pub fn Design.shortened(self) -> Drawing { @drawing[..max(@drawing.size - 1, 0)] }
 
 const variations_to_try = 6
 

@@ -1,6 +1,7 @@
 // The sheet on which the line is drawn and the plait is shown.
 import ./bells { Bells }
 import ./figures { Figures }
+import ./keys
 import ./ringing
 import ./row { rounds }
 import ./score { Blow }
@@ -37,8 +38,11 @@ pub view Loom() {
     <svg
       class="lanes"
       viewBox="0 0 {sheet.width} {sheet.height(@row_count)}"
-      role="img"
-      aria-label="The sheet"
+      id="sheet"
+      tabindex="0"
+      role="application"
+      aria-label="The sheet. Press 1 to 6 to start a bell’s line, and the arrow keys to draw it."
+      on.keydown={keys.press_on_sheet(event)}
       on.pointerdown={if event.button == 0 { studio.put_pen_down(event.id, point_of(event)) }}
       on.pointermove={studio.move_pen(event.id, point_of(event))}
       on.pointerup={finish_stroke(event)}

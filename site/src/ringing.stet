@@ -39,8 +39,10 @@ pub fn set_brings_out_own_bell(is_on: Bool) { @brings_out_own_bell = is_on }
 
 pub fn set_rings_new_lines(is_on: Bool) { @rings_new_lines = is_on }
 
+pub fn stop() { ring.stop() }
+
 pub fn start_or_stop() {
-  if @is_ringing { return ring.stop() }
+  if @is_ringing { return stop() }
   if not @can_ring { return }
   if not Speaker.wake(@voice) {
     toasts.show("This browser can’t make sound, so the bells are silent.")

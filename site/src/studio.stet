@@ -33,7 +33,7 @@ fn with_drawing(drawing: Drawing) -> Design { Design { ..@current, drawing } }
 
 // Makes one step that Undo can take back.
 fn change_to(design: Design) {
-  @pen = none
+  drop_pen()
   if design != @current { @history.record(replace(edit @current, design)) }
 }
 
@@ -50,19 +50,21 @@ pub fn set_brings_home(brings_home: Bool) {
 fn set_options(options: Options) { change_to(Design { ..@current, options }) }
 
 pub fn weave_again() {
+  if @current.drawing.size <= 1 { return }
   match @current.rewoven() {
     some(design) => change_to(design)
     none => toasts.show("The search found no other weave as good as this one.")
   }
 }
 
+// In the middle of a stroke, it's the stroke that's undone.
 pub fn go_back() {
-  @pen = none
-  @history.undo(edit @current)
+  if @pen is none { @history.undo(edit @current) }
+  drop_pen()
 }
 
 pub fn go_forward() {
-  @pen = none
+  drop_pen()
   @history.redo(edit @current)
 }
 
@@ -86,5 +88,7 @@ pub fn lift_pen(pointer_id: Int) -> Bool {
 
 // The browser has taken the pointer away, so its stroke is forgotten.
 pub fn lose_pen(pointer_id: Int) {
-  if @pen?.pointer_id == pointer_id { @pen = none }
+  if @pen?.pointer_id == pointer_id { drop_pen() }
 }
+
+pub fn drop_pen() { @pen = none }

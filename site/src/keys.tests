@@ -1,0 +1,54 @@
+import test_tabs { BrowserTab, css, open_tab }
+import ./helpers { begin_stroke, draw, knotted_path, lanes, rows }
+
+with test_tabs
+
+fn press_all(tab: BrowserTab, keys: Str) {
+  for key in keys.split(' ') { tab.press(key) }
+}
+
+test "a digit starts a line, and the arrows draw it and rub it out" {
+  tab = open_tab("/")
+  press_all(tab, "5 right right left left down right up")
+  expect knotted_path(tab, 5) == [5, 6, 6, 5, 4, 4] and tab.count(css(".slip")) == 0
+  press_all(tab, "ctrl+z")
+  expect knotted_path(tab, 5) == [5, 6, 6, 5, 4, 4, 5]
+  press_all(tab, "ctrl+shift+z up up up up up up up")
+  expect rows(tab) == ["123456"]
+}
+
+test "a step goes on from where the bell is, and not from where it was drawn" {
+  tab = open_tab("/")
+  draw(tab, [(1, 1), (6, 2)])
+  tab.press_in(lanes, "left")
+  expect knotted_path(tab, 1) == [1, 2, 1]
+}
+
+test "the arrows stop at the last row that can be drawn" {
+  tab = open_tab("/")
+  tab.click("Plain Bob")
+  tab.press_in(lanes, "right")
+  expect tab.count(css(".knot")) == 61
+}
+
+test "Space rings from the sheet, and the arrows leave the line alone from anywhere else" {
+  tab = open_tab("/")
+  before = rows(tab)
+  tab.press_in("Pace", "right")
+  expect rows(tab) == before
+  tab.press_in(lanes, "space")
+  expect tab.is_visible("Stop")
+  tab.press("escape")
+  expect tab.is_visible("Ring it")
+  tab.press("w")
+  expect rows(tab) != before
+}
+
+test "Escape or Undo in the middle of a stroke drops it" {
+  tab = open_tab("/")
+  before = knotted_path(tab, 2)
+  begin_stroke(tab, [(1, 1), (4, 4)])
+  tab.press(each("escape", "ctrl+z"))
+  tab.pointer_up()
+  expect knotted_path(tab, 2) == before and tab.is_disabled("Undo")
+}
