@@ -20,6 +20,9 @@ pub var strike_counts = [0; 6]
 var being_rung = Design {}
 var last_blow: Blow? = none
 
+// Whether the window scrolls to keep up with the bells.
+var is_following = false
+
 // What's heard has to be what's shown, so any change to the design ends the ringing.
 pub live is_ringing = ring.running and @being_rung == studio.draft
 pub live blow = if @is_ringing { @last_blow } else { none }
@@ -48,13 +51,15 @@ pub fn start_or_stop() {
     toasts.show("This browser can’t make sound, so the bells are silent.")
   }
 
+  @is_following = true
   ring(0s)
 }
 
 // The pause lets the other five be woven in first.
-pub fn ring_new_line() {
+pub fn ring_new_line(should_follow: Bool = true) {
   if not @rings_new_lines or studio.current.drawing.size <= 1 { return }
   _ = Speaker.wake(@voice)
+  @is_following = should_follow
   ring(700ms)
 }
 
@@ -86,6 +91,7 @@ action ring(pause: Duration) {
     if @being_rung != studio.draft { return }
     sound(Strike { bell: next.bell, voice: @voice, loudness: loudness_of(next.bell), gap })
     @last_blow = next
+    if @is_following and next.place == 0 { Window.scroll_into_view("row-{next.row}") }
 
     // Timing from when a blow was due keeps small delays from adding up. After a long one, the
     // bells carry on from now, and don't rush to catch up.
@@ -95,4 +101,12 @@ action ring(pause: Duration) {
   }
 
   await sleep(@beat)
+}
+
+// Someone who scrolls, or reaches for a setting, mustn't be dragged back to the bells.
+task stop_following {
+  run while @is_following
+
+  await Window.wait_for(["wheel", "pointerdown"])
+  @is_following = false
 }

@@ -122,3 +122,15 @@ test "a browser with no sound says so" with Speaker = Listener { has_sound: fals
   tab.click("Ring it")
   expect tab.is_visible("This browser can’t make sound, so the bells are silent.")
 }
+
+test "the window follows the bells down a long plait, until someone scrolls it" {
+  tab = open_tab("/")
+  tab.resize(1280, 700)
+  tab.set_frame_rate(2)
+  tab.click("Plain Bob")
+  wait(60s)
+  expect 0.0 < tab.bounding_box(css("[aria-current]")).y < 670.0
+  tab.scroll_by(css("h1"), 0.0, -3000.0)
+  wait(5s)
+  expect tab.bounding_box(css("[aria-current]")).y > 700.0
+}
