@@ -85,6 +85,10 @@ h2 { margin: 0; font-size: 1.25rem; font-weight: 400 }
   vector-effect: non-scaling-stroke;
 }
 
+.outcome { display: grid; gap: 1.5rem }
+.extras { display: flex; gap: 0.5rem }
+.extras > button { flex: 1 }
+
 .verdict { display: grid; gap: 0.6rem }
 .verdict p { display: grid; grid-template-columns: 1.1rem 1fr; gap: 0.6rem; margin: 0 }
 .verdict svg { margin-top: 0.2rem; color: var(--faint) }
@@ -102,15 +106,15 @@ h2 { margin: 0; font-size: 1.25rem; font-weight: 400 }
 
 @media (max-width: 47rem) {
   .page {
-    grid-template: "intro" "loom" "verdict" "settings" / minmax(0, 32rem);
+    grid-template: "intro" "loom" "outcome" "settings" / minmax(0, 32rem);
     gap: 1.25rem;
     padding: 0.75rem 0.5rem 6rem;
   }
 
   .desk { display: contents }
   .intro { grid-area: intro }
-  .verdict { grid-area: verdict }
-  .intro, .verdict, .settings { padding-inline: 0.5rem }
+  .outcome { grid-area: outcome }
+  .intro, .outcome, .settings { padding-inline: 0.5rem }
   h1 { margin-bottom: 0.5rem; font-size: 1.7rem }
   h1 em { display: inline }
 

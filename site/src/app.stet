@@ -1,5 +1,7 @@
 import widgets/toasts
-import ./controls { EditButtons, Examples, RingButton, SoundSettings, Verdict, WeaveSettings }
+import ./controls {
+  EditButtons, Examples, RingButton, ShareButton, SoundSettings, Verdict, WeaveSettings,
+}
 import ./keys
 import ./loom { Loom }
 import ./speaker { Speaker, WebAudio }
@@ -16,7 +18,10 @@ view Page() {
         </p>
       </header>
       <div class="toolbar"><RingButton/><EditButtons/></div>
-      <Verdict/>
+      <div class="outcome">
+        <Verdict/>
+        <div class="extras"><ShareButton/></div>
+      </div>
     </div>
     <Loom/>
     <div class="settings">

@@ -2,6 +2,7 @@
 import icons { Icon }
 import ./examples { Example }
 import ./ringing
+import ./sharing
 import ./sheet
 import ./studio
 import ./texture { Texture }
@@ -30,6 +31,10 @@ pub view EditButtons() {
       <Icon name={icons.eraser}/><span>"Clear"</span>
     </button>
   </div>
+}
+
+pub view ShareButton() {
+  <button on.click={sharing.copy_link()}><Icon name={icons.link}/>"Copy link"</button>
 }
 
 pub view Verdict() {

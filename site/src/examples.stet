@@ -1,5 +1,5 @@
 // Lines to start from.
-import ./row { Place }
+import ./link
 import ./stroke { Drawing }
 
 // Each line is written as the bell's place in every row, counted from 1.
@@ -11,7 +11,5 @@ pub table Example | label: Str   | hint: Str                           | places:
 }
 
 pub fn Example.drawing(self) -> Drawing {
-  var drawing = List<Place>()
-  for digit in @places.bytes { drawing.push(Int(digit - '1')) }
-  drawing
+  link.read_drawing(@places) else panic("an example is mistyped")
 }

@@ -20,7 +20,8 @@ fn point_of(event: PointerEvent) -> Point {
   sheet.point_at(event.x * scale, event.y * scale)
 }
 
-// A stroke that changes the line rings it, and a tap on a bell sounds that bell. The window stays where it is, since the next stroke may go on from here.
+// A stroke that changes the line rings it, and a tap on a bell sounds that bell. The window stays
+// where it is, since the next stroke may go on from here.
 fn finish_stroke(event: PointerEvent) {
   is_tap_on_bell = not studio.ink.is_empty() and studio.ink.all(point => point.row() == 0)
   if studio.lift_pen(event.id) { ringing.ring_new_line(should_follow: false) }

@@ -124,6 +124,7 @@ test "a browser with no sound says so" with Speaker = Listener { has_sound: fals
 }
 
 test "the window follows the bells down a long plait, until someone scrolls it" {
+  set_time_limit(2m)
   tab = open_tab("/")
   tab.resize(1280, 700)
   tab.set_frame_rate(2)

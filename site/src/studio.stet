@@ -37,6 +37,12 @@ fn change_to(design: Design) {
   if design != @current { @history.record(replace(edit @current, design)) }
 }
 
+// Starts from a design, with nothing to undo.
+pub fn open(design: Design) {
+  @current = design
+  @history.clear()
+}
+
 pub fn set_drawing(drawing: Drawing) { change_to(with_drawing(drawing)) }
 
 pub fn clear() { set_drawing([]) }

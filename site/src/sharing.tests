@@ -1,0 +1,47 @@
+import test_tabs { css, open_tab, wait }
+import ./helpers { draw, knotted_path, rows }
+
+with test_tabs
+
+test "a copied link opens the same plait in another browser" {
+  tab = open_tab("/")
+  draw(tab, [(1, 1), (6, 3), (2, 9)])
+  tab.click("Dodging")
+  tab.click("Weave again")
+  tab.click("Copy link")
+  expect tab.is_visible("The link to this plait is copied.")
+  (site, query) = (tab.copied() else panic("nothing was copied")).cut('?')
+  expect site.starts_with("http")
+
+  friend = open_tab("/?{query else panic("the link has no query")}", browser: "friend")
+  expect rows(friend) == rows(tab) and friend.count(css(".slip")) == tab.count(css(".slip"))
+  expect friend.is_disabled("Undo")
+}
+
+test "a reload keeps the line, and updating the address doesn't take the keyboard's focus" {
+  tab = open_tab("/")
+  tab.press("4")
+  wait(1s)
+  tab.press("left")
+  wait(1s)
+  tab.reload()
+  expect knotted_path(tab, 4) == [4, 3]
+}
+
+test "updating the address doesn't scroll the window" {
+  tab = open_tab("/?plait={"1".repeat(61)}-calm-0-open")
+  tab.press_in(css(".lanes"), "up")
+  top = tab.bounding_box(css(".loom")).y
+  wait(1s)
+  expect top < -500.0 and tab.bounding_box(css(".loom")).y == top
+}
+
+test "a link can't get an illegal line past the rules" {
+  tab = open_tab("/?plait=1616-flowing-0-open")
+  expect knotted_path(tab, 1) == [1, 2, 1, 2] and rows(tab).size == 4
+}
+
+test "a damaged link is reported, and the page still works" {
+  tab = open_tab("/?plait=12x")
+  expect tab.is_visible("That link is damaged, so here’s another plait.") and rows(tab).size == 23
+}
