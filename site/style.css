@@ -15,6 +15,17 @@
   --radius: 10px;
 }
 
+/* The look's grays give way to the blues of the night. */
+.page {
+  --background: var(--night);
+  --card: var(--sheet);
+  --popover: var(--sheet);
+  --muted: #282e45;
+  --secondary: #282e45;
+  --accent: #343b58;
+  --border: var(--rule);
+}
+
 html { background: var(--night) }
 body { background: none }
 
@@ -132,6 +143,11 @@ h2 { margin: 0; font-size: 1.25rem; font-weight: 400 }
   .toolbar { grid-template-columns: 1fr auto }
   .edit-buttons button { padding-inline: 0.6rem }
 }
+
+.help { width: min(38rem, 100% - 1.5rem); max-width: none }
+.help header { display: flex; align-items: center; justify-content: space-between }
+.help h2 { font-size: 1.6rem }
+.help h3 { font-size: 1.15rem; font-weight: 400; color: var(--brass) }
 
 /* The loom. It's 470 units wide, of which the SVG has 288, and its lengths match src/sheet.stet. */
 

@@ -2,6 +2,7 @@ import widgets/toasts
 import ./controls {
   EditButtons, Examples, RingButton, ShareButton, SoundSettings, Verdict, WeaveSettings,
 }
+import ./help { HelpButton }
 import ./keys
 import ./loom { Loom }
 import ./speaker { Speaker, WebAudio }
@@ -20,7 +21,7 @@ view Page() {
       <div class="toolbar"><RingButton/><EditButtons/></div>
       <div class="outcome">
         <Verdict/>
-        <div class="extras"><ShareButton/></div>
+        <div class="extras"><ShareButton/><HelpButton/></div>
       </div>
     </div>
     <Loom/>

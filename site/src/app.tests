@@ -29,3 +29,20 @@ test "each row of figures is level with its knot, on any screen" {
     expect not tab.overflows_horizontally(css("html"))
   }
 }
+
+test "the help opens and closes, and keys that are pressed in it leave the line alone" {
+  tab = open_tab("/")
+  before = rows(tab)
+  tab.click("How it works")
+  expect tab.is_visible("Rub out the last row")
+  tab.press("3")
+  tab.click("Close")
+  expect not tab.is_visible("Rub out the last row") and rows(tab) == before
+}
+
+test "clicking and typing at random never breaks the page" {
+  set_time_limit(2m)
+  tab = open_tab("/")
+  tab.set_reduced_motion(true)
+  tab.run_random_steps(60)
+}

@@ -14,7 +14,7 @@ test "a zigzag from a bell becomes that bell's line, and the others are woven ar
   for bell in 1..=6 { expect drawn_path(tab, bell) == written_path(tab, bell) }
 }
 
-test "a leap is snapped to single steps, and rings show where it was drawn" {
+test "a leap is snapped to single steps, and hollow dots show where it was drawn" {
   tab = open_tab("/")
   draw(tab, [(1, 1), (1, 2), (4, 3), (4, 6)])
   expect knotted_path(tab, 1) == [1, 1, 2, 3, 4, 4]

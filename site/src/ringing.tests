@@ -128,6 +128,7 @@ test "the window follows the bells down a long plait, until someone scrolls it" 
   tab = open_tab("/")
   tab.resize(1280, 700)
   tab.set_frame_rate(2)
+  tab.set_reduced_motion(true)
   tab.click("Plain Bob")
   wait(60s)
   expect 0.0 < tab.bounding_box(css("[aria-current]")).y < 670.0

@@ -43,7 +43,7 @@ pub view LoneStrand(line: [Place], bell: Bell) {
   </g>
 }
 
-// Wherever snapping moved the line, a ring shows where it was drawn.
+// Wherever snapping moved the line, a hollow dot shows where it was drawn.
 pub view Slips(design: Design) {
   live line = design.line()
 

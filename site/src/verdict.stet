@@ -48,7 +48,7 @@ fn on_repeats(plait: Plait) -> Remark {
   rows = count.with_noun("row repeats", "rows repeat")
   Remark {
     mood: :flawed,
-    text: "{rows} an earlier order, marked in red. A line that roams more leaves the others more room.",
+    text: "{rows} an earlier order, marked in red. A line that keeps moving gives the others more room.",
   }
 }
 
@@ -56,6 +56,6 @@ fn on_slips(count: Int) -> Remark {
   rows = count.with_noun("row was", "rows were")
   Remark {
     mood: :neutral,
-    text: "{rows} snapped, since a bell moves just one place at a time. Rings show where you drew.",
+    text: "{rows} snapped, since a bell moves just one place at a time. Hollow dots show where you drew.",
   }
 }
