@@ -58,7 +58,7 @@ body { background: none }
 
 h1 { margin: 0.5rem 0 0.9rem; font-size: 2.7rem; font-weight: 400; line-height: 1.05 }
 h1 em { display: block; color: var(--brass) }
-h2 { margin: 0; font-size: 1.25rem; font-weight: 400 }
+h2 { margin: 0; font: 1.35rem var(--font-heading) }
 .intro p { margin: 0; font-size: 1rem }
 .hint { margin: 0; color: var(--faint); font-size: 0.85rem }
 
@@ -110,9 +110,24 @@ h2 { margin: 0; font-size: 1.25rem; font-weight: 400 }
   .page {
     grid-template: "desk loom" auto "settings loom" 1fr / minmax(0, 20rem) minmax(26rem, 32rem);
     gap: 1.75rem;
+    padding-bottom: 6rem;
   }
 
   .desk, .settings { position: static }
+
+  /* Stop has to stay in reach while the window follows the bells. */
+  .toolbar {
+    position: fixed;
+    z-index: 1;
+    inset: auto 0 0;
+    grid-template-columns: minmax(auto, 16rem) max-content;
+    justify-content: center;
+    padding: 0.6rem 0.75rem;
+    background: var(--night);
+    box-shadow: 0 -1px var(--rule);
+  }
+
+  .toolbar button { height: 2.75rem; padding-inline: 0.6rem }
 }
 
 @media (max-width: 47rem) {
@@ -128,26 +143,17 @@ h2 { margin: 0; font-size: 1.25rem; font-weight: 400 }
   .intro, .outcome, .settings { padding-inline: 0.5rem }
   h1 { margin-bottom: 0.5rem; font-size: 1.7rem }
   h1 em { display: inline }
+}
 
-  .toolbar {
-    position: fixed;
-    z-index: 1;
-    inset: auto 0 0;
-    grid-auto-flow: column;
-    padding: 0.6rem 0.75rem;
-    background: var(--night);
-    box-shadow: 0 -1px var(--rule);
-  }
-
-  .toolbar button { height: 2.75rem }
-  .toolbar { grid-template-columns: 1fr auto }
-  .edit-buttons button { padding-inline: 0.6rem }
+@media (max-width: 23.5rem) {
+  .edit-buttons span { position: absolute; width: 1px; overflow: hidden; clip-path: inset(50%) }
+  .edit-buttons button { width: 2.75rem }
 }
 
 .help { width: min(38rem, 100% - 1.5rem); max-width: none }
 .help header { display: flex; align-items: center; justify-content: space-between }
 .help h2 { font-size: 1.6rem }
-.help h3 { font-size: 1.15rem; font-weight: 400; color: var(--brass) }
+.help h3 { font: 1.25rem var(--font-heading); color: var(--brass) }
 
 /* The loom. It's 470 units wide, of which the SVG has 288, and its lengths match src/sheet.stet. */
 
@@ -157,7 +163,7 @@ h2 { margin: 0; font-size: 1.25rem; font-weight: 400 }
   position: relative;
   border-radius: 1rem;
   background: var(--sheet);
-  box-shadow: 0 0 0 1px var(--rule), 0 1.5rem 4rem #0006;
+  box-shadow: 0 0 0 1px var(--rule), 0 1rem 1.5rem #0005;
   user-select: none;
   -webkit-user-select: none;
 }
@@ -283,13 +289,13 @@ h2 { margin: 0; font-size: 1.25rem; font-weight: 400 }
 @keyframes ripple { from { scale: 0.4; opacity: 0.8 } }
 
 @keyframes swing-left {
-  12% { rotate: 20deg; filter: brightness(1.3) }
+  12% { rotate: 20deg }
   45% { rotate: -10deg }
   75% { rotate: 4deg }
 }
 
 @keyframes swing-right {
-  12% { rotate: -20deg; filter: brightness(1.3) }
+  12% { rotate: -20deg }
   45% { rotate: 10deg }
   75% { rotate: -4deg }
 }

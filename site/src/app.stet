@@ -1,3 +1,4 @@
+import site
 import widgets/toasts
 import ./controls {
   EditButtons, Examples, RingButton, ShareButton, SoundSettings, Verdict, WeaveSettings,
@@ -6,6 +7,8 @@ import ./help { HelpButton }
 import ./keys
 import ./loom { Loom }
 import ./speaker { Speaker, WebAudio }
+
+const config = site.Config { base: "./" }
 
 with Speaker = WebAudio {}
 

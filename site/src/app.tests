@@ -46,3 +46,13 @@ test "clicking and typing at random never breaks the page" {
   tab.set_reduced_motion(true)
   tab.run_random_steps(60)
 }
+
+test "the toolbar fits a narrow phone" {
+  tab = open_tab("/")
+  for width in [320, 377, 390] {
+    tab.resize(width, 700)
+    for box in tab.bounding_boxes(css(".toolbar button")) {
+      expect box.x >= 0.0 and box.x + box.width <= F64(width) and box.y + box.height <= 700.0
+    }
+  }
+}
