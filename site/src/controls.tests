@@ -34,7 +34,8 @@ test "without added rows, the plait stops with the line, and the verdict says wh
 
   // Only one change has been rung, so the row can't be rounds.
   draw(tab, [(2, 1), (2, 2)])
-  expect said(tab)[0].ends_with("The search found no way home without an extra repeat.")
+  expect said(tab)[0]
+    .ends_with("The search found no way there, or none that didn’t cost another repeat.")
 }
 
 // The bell leaves 12 orders to fill 20 rows, and the last row is the finish.

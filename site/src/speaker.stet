@@ -41,7 +41,7 @@ data Belfry { context: AudioContext, mixer: GainNode }
 
 fn build_belfry() -> Belfry {
   context = AudioContext()
-  (mixer, echo_volume) = (GainNode(context), GainNode(context, gain: 0.45))
+  (mixer, echo_volume) = (GainNode(context, gain: 1.7), GainNode(context, gain: 0.45))
   echo = ConvolverNode(
     context,
     buffer: buffer_of(context, [1, 2].map(seed => tone.echo(context.sample_rate, seed))),

@@ -33,7 +33,7 @@ fn on_finish(design: Design, plait: Plait) -> Remark {
 fn why_unfinished(design: Design) -> Text {
   line = design.line()
   if design.options.brings_home or line.last() == line[0] {
-    "The search found no way home without an extra repeat."
+    "The search found no way there, or none that didn’t cost another repeat."
   } else {
     "For that, your line has to end under bell {line[0] + 1}."
   }
