@@ -17,6 +17,8 @@ pub fn Design.line(self) -> List<Place> {
 
 // The rows in which snapping had to move the line.
 pub fn Design.slips(self) -> List<Int> {
+  claim every row, place in @drawing { result.has(row) == (snap(@drawing).places[row] != place) }
+
   var rows = List<Int>()
   for row, place in @line() {
     if place != @drawing[row] { rows.push(row) }

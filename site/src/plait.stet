@@ -71,7 +71,7 @@ pub fn Plait.first_heard(self, index: Int) -> Int? {
 }
 
 pub fn Plait.repeat_count(self) -> Int {
-  claim (result == 0) == every i in 0..@rows.size { @first_heard(i) is none }
+  claim result == range_list(0, @rows.size).count(i => @first_heard(i) is not none)
 
   var count = 0
   for i in 0..@rows.size {
