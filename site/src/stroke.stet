@@ -1,5 +1,6 @@
 // A stroke is one movement of the pen, from when it's put down. It turns into a place for each row
 // that it passes. Those places needn't be legal, since snapping comes afterward.
+import ./line { snap }
 import ./row { Place, bell_count }
 
 // Rounds and then sixty changes, which is the length of a plain course of Plain Bob.
@@ -73,14 +74,16 @@ fn crossings(from: Point, to: Point) -> List<(Int, Place)> {
   found
 }
 
-// Sets a row's place. If that's past the line's end, a straight line fills the gap.
+// Sets a row's place. If that's past the line's end, a straight line fills the gap. That starts
+// from where the end is seen to be, which may not be where it was drawn.
 fn put(edit places: List<Place>, row: Int, place: Place) {
   if row < places.size {
     places[row] = place
     return
   }
 
-  end = Point { across: F64(places.last() else place), down: F64(places.size - 1) }
+  end_place = if places.is_empty() { place } else { snap(places).places[places.size - 1] }
+  end = Point { across: F64(end_place), down: F64(places.size - 1) }
   for (gap_row, gap_place) in crossings(end, Point { across: F64(place), down: F64(row) }) {
     if gap_row == places.size { places.push(gap_place) }
   }

@@ -42,6 +42,10 @@ test "a tap below the end is joined to it by a straight line" {
   expect draw([], [(4.0, 2.0)]) == [4, 4, 4]
 }
 
+test "a tap below an end that was snapped is joined to where that end is seen" {
+  expect draw([0, 5], [(1.0, 4.0)]) == [0, 5, 1, 1, 1]
+}
+
 test "a line can be drawn from the bottom up" {
   expect draw([], [(3.0, 3.0), (0.0, 0.0)]) == [0, 1, 2, 3]
 }
