@@ -3,7 +3,6 @@ import ./bells { Bells }
 import ./figures { Figures }
 import ./keys
 import ./ringing
-import ./row { rounds }
 import ./score { Blow }
 import ./sheet
 import ./strands { Knots, LoneStrand, Slips, Strands }
@@ -20,12 +19,18 @@ fn point_of(event: PointerEvent) -> Point {
   sheet.point_at(event.x * scale, event.y * scale)
 }
 
-// A stroke that changes the line rings it, and a tap on a bell sounds that bell. The window stays
-// where it is, since the next stroke may go on from here.
 fn finish_stroke(event: PointerEvent) {
-  is_tap_on_bell = not studio.ink.is_empty() and studio.ink.all(point => point.row() == 0)
-  if studio.lift_pen(event.id) { ringing.ring_new_line(should_follow: false) }
-  if is_tap_on_bell { ringing.toll(rounds.bells[point_of(event).place()]) }
+  match studio.lift_pen(event.id) {
+    // The window stays where it is, since the next stroke may go on from here.
+    :drew => ringing.ring_new_line(should_follow: false)
+    :tapped(bell) => ringing.toll(bell)
+    :nothing => {}
+  }
+}
+
+// A long press or a Ctrl-click would open a menu, which swallows the end of the stroke.
+fn keep_menu_shut(event: PointerEvent) {
+  if not studio.ink.is_empty() { event.prevent_default() }
 }
 
 pub view Loom() {
@@ -48,6 +53,7 @@ pub view Loom() {
       on.pointermove={studio.move_pen(event.id, point_of(event))}
       on.pointerup={finish_stroke(event)}
       on.pointercancel={studio.lose_pen(event.id)}
+      on.contextmenu={keep_menu_shut(event)}
     >
       for row in 1..@open_rows { <path class="pegs" d={sheet.pegs(row)}/> }
       <Picture/>

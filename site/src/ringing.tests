@@ -1,5 +1,5 @@
-import test_tabs { BrowserTab, css, open_tab, wait }
-import ./helpers { begin_stroke, draw, rows }
+import test_tabs { BrowserTab, css, open_blank_tab, open_tab, wait }
+import ./helpers { begin_stroke, draw, lanes, rows, x_of, y_of }
 
 data Listener { has_sound: Bool = true }
 
@@ -103,6 +103,17 @@ test "a tap on a bell sounds just that bell" {
   tab = open_tab("/")
   draw(tab, [(5, 0)])
   wait(2s)
+  expect heard() == "5"
+}
+
+test "a stray finger sounds nothing while another is holding a bell" {
+  tab = open_blank_tab()
+  tab.add_touch_screen()
+  tab.visit("/")
+  tab.finger_down(lanes, x_of(5), y_of(0))
+  tab.finger_down(lanes, x_of(1), y_of(8), finger: 2)
+  tab.finger_up(finger: 2)
+  tab.finger_up()
   expect heard() == "5"
 }
 

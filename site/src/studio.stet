@@ -2,6 +2,7 @@
 import extra/undo
 import widgets/toasts
 import ./design { Design, welcome }
+import ./row { Bell }
 import ./search { Options }
 import ./stroke { Drawing, Point, Stroke }
 import ./texture { Texture }
@@ -84,12 +85,15 @@ pub fn move_pen(pointer_id: Int, point: Point) {
   if edit @pen is some(pen) and pen.pointer_id == pointer_id { pen.stroke.move_to(point) }
 }
 
-// Returns whether that changed the design.
-pub fn lift_pen(pointer_id: Int) -> Bool {
-  if @pen?.pointer_id != pointer_id { return false }
+pub type Gesture = drew | tapped(Bell) | nothing
+
+pub fn lift_pen(pointer_id: Int) -> Gesture {
+  Pen { pointer_id: owner, stroke } = @pen else return :nothing
+  if owner != pointer_id { return :nothing }
   is_changed = @is_redrawing
   change_to(@draft)
-  is_changed
+  if stroke.points.all(point => point.row() == 0) { return :tapped(stroke.tip().place() + 1) }
+  if is_changed { :drew } else { :nothing }
 }
 
 // The browser has taken the pointer away, so its stroke is forgotten.
