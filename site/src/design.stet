@@ -75,3 +75,9 @@ expect welcome.bell() == 2 and welcome.line() == welcome.drawing
 expect welcome.plait().comes_round() and welcome.plait().repeat_count() == 0
 expect welcome.plait().rows.size == welcome.drawing.size
 expect Design { drawing: [0] }.rewoven() is none
+
+test "weaving again passes over a variation that would add a repeat" {
+  design = Design { drawing: List.filled(25, 1), options: Options { variation: 1 } }
+  expect Design { ..design, options: Options { variation: 2 } }.plait().repeat_count() == 1
+  expect design.rewoven()?.plait().repeat_count() == 0
+}

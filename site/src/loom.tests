@@ -14,9 +14,36 @@ test "a zigzag from a bell becomes that bell's line, and the others are woven ar
   for bell in 1..=6 { expect drawn_path(tab, bell) == written_path(tab, bell) }
 }
 
+test "the knots, the bold figures and the pieces on top all follow the right bell" {
+  tab = open_tab("/")
+  draw(tab, [(2, 1), (4, 3), (2, 5)])
+  for i, place in [2, 3, 4, 3, 2] {
+    expect tab.count(css(".knot[cx='{48 * place - 24}'][cy='{84 + 27 * i}']")) == 1
+  }
+
+  expect tab.texts(css(".figures .own")) == List.filled(rows(tab).size, "2")
+
+  // A piece on top begins where its own bell is, and each crossing has just one.
+  var piece_count = 0, step_count = 0
+  for bell in 1..=6 {
+    path = written_path(tab, bell)
+    for i in 1..path.size { step_count += (path[i] - path[i - 1]).abs() }
+    pieces = tab.attribute(css(".bell-{bell} .shadow"), "d") else panic("there's no shadow")
+    for piece in pieces.split('M') {
+      [x, y, ..] = piece.words().list().filter_map(word => word.to_int()) else continue
+      expect path[(y - 84) / 27] == (x + 24) / 48
+      piece_count += 1
+    }
+  }
+
+  expect piece_count * 2 == step_count
+}
+
 test "a leap is snapped to single steps, and hollow dots show where it was drawn" {
   tab = open_tab("/")
-  draw(tab, [(1, 1), (1, 2), (4, 3), (4, 6)])
+  begin_stroke(tab, [(1, 1), (1, 2), (4, 3), (4, 6)])
+  expect tab.count(css(".slip")) == 2
+  tab.pointer_up()
   expect knotted_path(tab, 1) == [1, 1, 2, 3, 4, 4]
   expect tab.count(css(".slip")) == 2
   for row in [3, 4] {

@@ -45,6 +45,12 @@ test "rows are added only when that's allowed, and no more than the way home tak
   expect plait.comes_round() and plait.path_of(1) == [0, 1, 2, 3, 2, 1, 0]
 }
 
+test "a later attempt steps around a repeat that the first one walks into" {
+  line = snap(straight(3, 11).places + [4, 3, 2] + straight(1, 9).places)
+  expect attempt(line, Options {}, 0).flaws.repeats == 1
+  expect weave(line, Options {}).repeat_count() == 0
+}
+
 test "long wandering lines come round with no repeats" {
   for seed in 0..30 {
     options = Options { texture: Texture.all[seed % 3], variation: u16(seed) }
