@@ -40,7 +40,7 @@ body { background: none }
 
 .page {
   display: grid;
-  grid-template: "desk loom settings" / minmax(0, 20rem) clamp(28rem, 56vh, 36rem) minmax(0, 17rem);
+  grid-template: "desk loom settings" / minmax(18rem, 20rem) clamp(28rem, 56vh, 36rem) minmax(0, 17rem);
   justify-content: center;
   align-items: start;
   gap: 2.5rem;
@@ -106,9 +106,9 @@ h2 { margin: 0; font: 1.35rem var(--font-heading) }
 .verdict .good svg { color: var(--home) }
 .verdict .flawed svg { color: var(--alarm) }
 
-@media (max-width: 68rem) {
+@media (max-width: 74rem) {
   .page {
-    grid-template: "desk loom" auto "settings loom" 1fr / minmax(0, 20rem) minmax(26rem, 32rem);
+    grid-template: "desk loom" auto "settings loom" 1fr / minmax(18rem, 20rem) minmax(23rem, 32rem);
     gap: 1.75rem;
     padding-bottom: 6rem;
   }
@@ -128,6 +128,7 @@ h2 { margin: 0; font: 1.35rem var(--font-heading) }
   }
 
   .toolbar button { height: 2.75rem; padding-inline: 0.6rem }
+  .toasts { --toasts-inset: auto 1rem 5rem auto }
 }
 
 @media (max-width: 47rem) {

@@ -18,7 +18,7 @@ test "each strand passes through the places where the figures have its bell" {
 
 test "each row of figures is level with its knot, on any screen" {
   tab = open_tab("/")
-  for width in [360, 800, 1440] {
+  for width in [360, 760, 800, 1190, 1440] {
     tab.resize(width, 900)
     knots = tab.bounding_boxes(css(".knot"))
     for i, figures in tab.bounding_boxes(css(".figures")) {
