@@ -40,7 +40,7 @@ body { background: none }
 
 .page {
   display: grid;
-  grid-template: "desk loom settings" / minmax(18rem, 20rem) clamp(28rem, 56vh, 36rem) minmax(0, 17rem);
+  grid-template: "desk loom settings" / minmax(18rem, 20rem) minmax(28rem, min(56vh, 36rem)) 17rem;
   justify-content: center;
   align-items: start;
   gap: 2.5rem;

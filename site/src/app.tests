@@ -47,6 +47,12 @@ test "clicking and typing at random never breaks the page" {
   tab.run_random_steps(60)
 }
 
+test "a tall window doesn't widen the sheet until the settings are cut off" {
+  tab = open_tab("/")
+  tab.resize(1190, 1200)
+  expect not tab.overflows_horizontally(css("html"))
+}
+
 test "the toolbar fits a narrow phone" {
   tab = open_tab("/")
   for width in [320, 377, 390] {
