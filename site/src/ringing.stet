@@ -23,8 +23,7 @@ var last_blow: Blow? = none
 // Whether the window scrolls to keep up with the bells.
 var is_following = false
 
-// What's heard has to be what's shown, so any change to the design ends the ringing.
-pub live is_ringing = ring.running and @being_rung == studio.draft
+pub live is_ringing = ring.running
 pub live blow = if @is_ringing { @last_blow } else { none }
 pub live can_ring = not studio.current.drawing.is_empty()
 
@@ -88,7 +87,6 @@ action ring(pause: Duration) {
   var due = Clock.monotonic() + pause, gap: Duration? = none
   for next in score.blows(studio.plait) {
     await sleep(due - Clock.monotonic())
-    if @being_rung != studio.draft { return }
     sound(Strike { bell: next.bell, voice: @voice, loudness: loudness_of(next.bell), gap })
     @last_blow = next
     if @is_following and next.place == 0 { Window.scroll_into_view("row-{next.row}") }
@@ -101,6 +99,14 @@ action ring(pause: Duration) {
   }
 
   await sleep(@beat)
+}
+
+// What's heard has to be what's shown, so any change to the design ends the ringing. This can't
+// wait for the next blow, since the change may have been undone by then.
+task stop_at_a_change {
+  run while @is_ringing and @being_rung != studio.draft
+
+  stop()
 }
 
 // Someone who scrolls, or reaches for a setting, mustn't be dragged back to the bells.

@@ -79,6 +79,93 @@ test "a change to the plait stops the ringing" {
   expect heard() == "123"
 }
 
+test "a change that's undone before the next blow has still stopped the ringing" {
+  tab = open_tab("/")
+  tab.click("Ring it")
+  wait(600ms)
+  tab.click(each("Clear", "Calm", "Weave again", "Add rows to get home"))
+  tab.click("Undo")
+  expect tab.is_visible("Ring it") and tab.count(css(".bead")) == 0
+  wait(3s)
+  expect heard() == "123"
+}
+
+test "a stroke that's dropped before the next blow has still stopped the ringing" {
+  tab = open_tab("/")
+  tab.click("Ring it")
+  wait(600ms)
+  begin_stroke(tab, [(1, 1), (2, 2)])
+  tab.press("ctrl+z")
+  tab.pointer_up()
+  wait(3s)
+  expect tab.is_visible("Ring it") and heard() == "123"
+}
+
+test "Space in the middle of a stroke doesn't ring the plait that the stroke has hidden" {
+  tab = open_tab("/")
+  begin_stroke(tab, [(1, 1), (2, 2)])
+  tab.press_in(lanes, "space")
+  tab.press("ctrl+z")
+  wait(3s)
+  expect tab.is_visible("Ring it") and heard() == ""
+}
+
+test "a new line that's undone and redone during its pause isn't rung" {
+  tab = open_tab("/")
+  tab.click("Plain Hunt")
+  tab.click("Undo")
+  tab.click("Redo")
+  wait(3s)
+  expect tab.is_visible("Ring it") and heard() == ""
+}
+
+// Most of these take no time, so several often fall between two blows.
+type Move = press_ring | change_texture | step | undo | redo | change_voice | let_it_ring
+type Moves = List<Move> where it.size <= 10
+
+// The rows, how many of them were drawn, and the texture.
+fn design_shown(tab: BrowserTab) -> (List<Text>, Int, Text) {
+  (rows(tab), tab.count(css(".knot")), tab.texts(css("[aria-pressed=true]"))[0])
+}
+
+test "whatever is pressed, the bells ring just the plait that's shown, and only Ring it starts them" (
+  moves: Moves,
+) {
+  set_time_limit(2m)
+
+  // A short plait is quick to read, and this one still outlasts all the waits.
+  tab = open_tab("/?plait=1234-flowing-0-home")
+
+  // The blows that are still to come, which is none while the bells should be silent.
+  var owed: Text? = none, heard_count = 0, shown = design_shown(tab)
+  for i, move in [Move.press_ring] + moves + [:let_it_ring] {
+    match move {
+      :press_ring => {
+        tab.click(css(".ring"))
+        owed = if owed is none { shown.0.join("") } else { none }
+      }
+      :change_texture => tab.click(if i % 2 == 0 { "Calm" } else { "Flowing" })
+      :step => tab.press_in(lanes, "down")
+      :undo => tab.press_in(lanes, "ctrl+z")
+      :redo => tab.press_in(lanes, "ctrl+shift+z")
+      :change_voice => tab.click(if i % 2 == 0 { "Handbells" } else { "Tower bells" })
+      :let_it_ring => wait(500ms)
+    }
+
+    earlier = replace(edit shown, design_shown(tab))
+    if shown != earlier { owed = none }
+    fresh = heard()[heard_count..]
+    heard_count += fresh.size
+    expect tab.texts(css(".ring")) == [if owed is none { "Ring it" } else { "Stop" }]
+    if owed is some(blows) {
+      expect blows.starts_with(fresh) and (move != :let_it_ring or not fresh.is_empty())
+      owed = blows[fresh.size..]
+    } else {
+      expect fresh == ""
+    }
+  }
+}
+
 test "a new line silences the old one, and is rung when the pen is lifted" {
   tab = open_tab("/")
   tab.click("Ring it")
