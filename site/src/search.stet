@@ -13,7 +13,8 @@ import ./texture { Texture }
 // Six changes can bring any order back to rounds. The other two leave room to step around a repeat.
 pub const max_added_rows = 8
 
-const max_attempts = 8
+// A short line has few ways home, so it takes more tries to hit on the best. They cost little.
+fn max_attempts(line: Line) -> Int { max(8, 128 / line.places.size) }
 
 pub data Options {
   texture: Texture = :flowing,
@@ -39,20 +40,23 @@ Flaws is Ordered
 
 data Proposal { changes: List<Change>, flaws: Flaws }
 
+// No weave of the line has fewer flaws than `ideal`, so there's no point in trying for one.
+data Attempt { best: Proposal, ideal: Flaws }
+
 fn propose(line: Line, options: Options) -> List<Change> {
   if line.places.size == 1 { return [] }
-  can_finish = options.brings_home or line.places.last() == line.places[0]
-  var best = attempt(line, options, 0)
-  for number in 1..max_attempts {
-    if best.flaws.repeats == 0 and not (can_finish and best.flaws.is_unfinished) { break }
-    other = attempt(line, options, number)
+  first = attempt(line, options, 0)
+  var best = first.best
+  for number in 1..max_attempts(line) {
+    if best.flaws <= first.ideal { break }
+    other = attempt(line, options, number).best
     if other.flaws < best.flaws { best = other }
   }
 
   best.changes
 }
 
-fn attempt(line: Line, options: Options, number: Int) -> Proposal {
+fn attempt(line: Line, options: Options, number: Int) -> Attempt {
   var search = Search(options, number)
   last = line.places.size - 1
   for i in 1..=last {
@@ -68,7 +72,7 @@ fn attempt(line: Line, options: Options, number: Int) -> Proposal {
     if longer.flaws < best.flaws { best = longer }
   }
 
-  best
+  Attempt { best, ideal: search.ideal_flaws(last) }
 }
 
 // The last row of a partial weave. `parent` is where the step before it is, in the layer above.
@@ -144,4 +148,10 @@ fn Search.best_so_far(self) -> Proposal {
   changes.reverse()
   flaws = Flaws { repeats: tip.repeats, is_unfinished: tip.order != rounds_order, length: last }
   Proposal { changes, flaws }
+}
+
+// No repeats, and home in the first row from the line's last in which rounds can be reached at all.
+fn Search.ideal_flaws(self, last: Int) -> Flaws {
+  added = @layers[last..].find_where(layer => layer.any(step => step.order == rounds_order))
+  Flaws { repeats: 0, is_unfinished: added is none, length: last + (added else 0) }
 }

@@ -47,7 +47,7 @@ test "rows are added only when that's allowed, and no more than the way home tak
 
 test "a later attempt steps around a repeat that the first one walks into" {
   line = snap(straight(3, 11).places + [4, 3, 2] + straight(1, 9).places)
-  expect attempt(line, Options {}, 0).flaws.repeats == 1
+  expect attempt(line, Options {}, 0).best.flaws.repeats == 1
   expect weave(line, Options {}).repeat_count() == 0
 }
 
@@ -124,6 +124,71 @@ test "on short lines, the search does as well as trying every weave" {
   }
 }
 
+// The fewest rows that every bell needs to get back to its own place.
+fn farthest_from_home(row: Row) -> Int {
+  var farthest = 0
+  for place, bell in row.bells { farthest = max(farthest, (bell - 1 - place).abs()) }
+  farthest
+}
+
+// The slow model with the switch on. It tries every way of going on from `rows` to rounds, in just
+// `rows_left` more rows and with no repeat. Past the line's end, any change will do.
+fn can_get_home(line: Line, edit rows: List<Row>, rows_left: Int) -> Bool {
+  for change in Change.all {
+    next = rows[rows.size - 1].after(change)
+    if line.places.get(rows.size) is some(place) and next.bells[place] != line.bell() { continue }
+    if farthest_from_home(next) >= rows_left { continue }
+    if rows_left == 1 { return true }
+    if rows.has(next) { continue }
+    rows.push(next)
+    is_found = can_get_home(line, edit rows, rows_left - 1)
+    _ = rows.pop()
+    if is_found { return true }
+  }
+
+  false
+}
+
+fn fewest_rows_home(line: Line) -> Int {
+  var rows: List<Row> = [rounds]
+  for row_count in line.places.size..=line.places.size + 8 {
+    if can_get_home(line, edit rows, row_count - 1) { return row_count }
+  }
+
+  panic("a short line can get home with no repeat")
+}
+
+// Every legal line of this many rows.
+fn all_lines(row_count: Int) -> List<List<Place>> {
+  if row_count == 1 { return [[0], [1], [2], [3], [4], [5]] }
+  var lines = List<List<Place>>()
+  for start in all_lines(row_count - 1) {
+    end = start[start.size - 1]
+    for place in max(end - 1, 0)..=min(end + 1, 5) { lines.push(start + [place]) }
+  }
+
+  lines
+}
+
+test "every line of up to seven rows gets home with no repeat, in as few rows as any weave could" {
+  set_time_limit(2m)
+  for places in all_lines(each(2..=7)) {
+    line = snap(places)
+    row_count = fewest_rows_home(line)
+    for texture in Texture.all {
+      plait = weave(line, Options { texture })
+      expect plait.comes_round() and plait.repeat_count() == 0 and plait.rows.size == row_count
+    }
+  }
+}
+
+test "no row is added to a line that a later attempt brings home by itself" {
+  line = snap([3, 4, 4, 4, 4, 4, 4, 3])
+  expect attempt(line, Options { texture: :dodging }, 0).best.changes.size == 8
+  plait = weave(line, Options { texture: :dodging })
+  expect plait.comes_round() and plait.repeat_count() == 0 and plait.rows.size == 8
+}
+
 // Backtracks, for up to `budget` rows, in search of a weave that rings no order twice.
 fn can_avoid_repeats(line: Line, edit rows: List<Row>, edit budget: Int) -> Bool {
   if rows.size == line.places.size { return true }
@@ -165,4 +230,27 @@ test "on cramped lines, a slower search that backtracks can't avoid the repeats 
   }
 
   expect flawed_count >= 10
+}
+
+test "turning the switch on never costs a repeat, or adds rows to a plait that was as good without" {
+  set_time_limit(2m)
+  var home_count = 0
+  for seed in 0..120 {
+    line = there_and_back(if seed % 2 == 0 { linger(seed) } else { wander(seed, 3 + seed % 11) })
+    options = Options { texture: Texture.all[seed % 3], variation: u16(seed % 5) }
+    (on, off) = (weave(line, options), weave(line, Options { ..options, brings_home: false }))
+    expect on.repeat_count() <= off.repeat_count()
+    if off.comes_round() and on.repeat_count() == off.repeat_count() {
+      expect on.comes_round() and on.rows.size == off.rows.size
+      home_count += 1
+    }
+  }
+
+  expect home_count >= 60
+}
+
+// The line, and then the straightest way back to where it began.
+fn there_and_back(line: Line) -> Line {
+  steps = (line.places[line.places.size - 1] - line.places[0]).abs()
+  snap(line.places + List.filled(Size(steps), line.places[0]))
 }
