@@ -50,7 +50,14 @@ const variations_to_try = 6
 
 // The same line with another weave around it that's no worse, if a few tries can find one.
 pub fn Design.rewoven(self) -> Design? {
-  claim if result is some(other) { other.drawing == @drawing }
+  claim if result is some(other) {
+    (before, after) = (@plait(), other.plait())
+    other.drawing == @drawing
+      and other.options == Options { ..@options, variation: other.options.variation }
+      and after != before
+      and after.repeat_count() <= before.repeat_count()
+      and if before.comes_round() { after.comes_round() and after.rows.size <= before.rows.size }
+  }
 
   plait = @plait()
   var other = self
@@ -58,7 +65,7 @@ pub fn Design.rewoven(self) -> Design? {
     other.options.variation = other.options.variation +% 1
     rival = other.plait()
     is_as_good = rival.repeat_count() <= plait.repeat_count()
-      and (rival.comes_round() or not plait.comes_round())
+      and (not plait.comes_round() or (rival.comes_round() and rival.rows.size <= plait.rows.size))
     if rival != plait and is_as_good { return other }
   }
 
@@ -80,4 +87,11 @@ test "weaving again passes over a variation that would add a repeat" {
   design = Design { drawing: List.filled(25, 1), options: Options { variation: 1 } }
   expect Design { ..design, options: Options { variation: 2 } }.plait().repeat_count() == 1
   expect design.rewoven()?.plait().repeat_count() == 0
+}
+
+test "weaving again passes over a variation that would add a row" {
+  design = Design { drawing: [1, 2, 3, 2, 3, 2, 3, 4], options: Options { variation: 5 } }
+  expect design.plait().rows.size == 11
+  expect Design { ..design, options: Options { variation: 6 } }.plait().rows.size == 12
+  expect design.rewoven()?.plait().rows.size == 11
 }
