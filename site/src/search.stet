@@ -28,10 +28,35 @@ pub data Options {
 }
 
 pub fn weave(line: Line, options: Options) -> Plait {
-  claim result.rows.size >= line.places.size
   claim every i, place in line.places { result.rows[i].bells[place] == line.bell() }
+  claim adds_rows_fairly(result, line, options.brings_home)
 
-  Plait.along(line, propose(line, options))
+  accept(line, propose(line, options), options.brings_home)
+}
+
+// At most eight rows follow the line, and any that do are wanted and end in the starting order.
+spec fn adds_rows_fairly(plait: Plait, line: Line, brings_home: Bool) -> Bool {
+  added = plait.rows.size - line.places.size
+  added == 0
+    or (1 <= added <= 8
+      and brings_home
+      and plait.rows[plait.rows.size - 1].bells == [1, 2, 3, 4, 5, 6])
+}
+
+// Rings what the search proposed. If the rows that it added break a rule, they're left off.
+fn accept(line: Line, proposed: [Change], brings_home: Bool) -> Plait {
+  spec whole = Plait.along(line, proposed)
+  claim adds_rows_fairly(result, line, brings_home)
+  claim every i, place in line.places { result.rows[i].bells[place] == line.bell() }
+  claim if adds_rows_fairly(whole, line, brings_home) { result == whole }
+
+  plait = Plait.along(line, proposed)
+  added = plait.rows.size - line.places.size
+  if added == 0 or (brings_home and added <= max_added_rows and plait.comes_round()) {
+    return plait
+  }
+
+  Plait.along(line, proposed[..line.places.size - 1])
 }
 
 // What a weave is judged by, most important first. Less is better, and false is less than true.

@@ -45,6 +45,39 @@ test "rows are added only when that's allowed, and no more than the way home tak
   expect plait.comes_round() and plait.path_of(1) == [0, 1, 2, 3, 2, 1, 0]
 }
 
+// Ringing a change twice undoes it, so an even number of these gets home.
+fn crosses(count: Size) -> List<Change> { List.filled(count, Change.all_cross) }
+
+test "added rows are left off if they aren't wanted, don't get home, or number over eight" {
+  expect accept(snap([0, 1]), crosses(2), true).rows.size == 3
+  expect accept(snap([0, 1]), crosses(2), false).rows.size == 2
+  expect accept(snap([0, 1]), crosses(3), true).rows.size == 2
+  expect accept(snap([0, 1, 0]), crosses(10), true).rows.size == 11
+  expect accept(snap([0, 1]), crosses(10), true).rows.size == 2
+}
+
+// `weave` mends a bad proposal without a word, so this is what would notice a slip in the search.
+test "the search proposes nothing that has to be mended, and judges its weave truly" (
+  first: Place,
+  rest: List<Place>,
+  options: Options,
+) {
+  line = snap([first] + rest[..min(rest.size, 60)])
+  plait = weave(line, options)
+  changes = propose(line, options)
+  expect plait.rows.size == changes.size + 1
+  for i, change in changes { expect plait.rows[i + 1] == plait.rows[i].after(change) }
+
+  if line.places.size == 1 { return }
+  proposal = attempt(line, options, 0).best
+  rung = Plait.along(line, proposal.changes)
+  expect proposal.flaws == Flaws {
+    repeats: rung.repeat_count(),
+    is_unfinished: not rung.comes_round(),
+    length: rung.rows.size - 1,
+  }
+}
+
 test "a later attempt steps around a repeat that the first one walks into" {
   line = snap(straight(3, 11).places + [4, 3, 2] + straight(1, 9).places)
   expect attempt(line, Options {}, 0).best.flaws.repeats == 1
