@@ -37,7 +37,9 @@ pub fn Design.plait(self) -> Plait {
   spec added = result.rows.size - max(@drawing.size, 1)
   claim 0 <= added <= 8
   claim if not @options.brings_home { added == 0 }
-  claim if added > 0 { result.rows[result.rows.size - 1].bells == [1, 2, 3, 4, 5, 6] }
+  claim if added > 0 {
+    result.rows[result.rows.size - 1].bells == [1, 2, 3, 4, 5, 6]
+  }
 
   search.weave(if @drawing.is_empty() { snap([0]) } else { snap(@drawing) }, @options)
 }

@@ -71,6 +71,21 @@ test "a line can be reshaped, carried on and cut short" {
   expect knotted_path(tab, 3) == [3, 3, 4, 3]
 }
 
+test "a line is the bell's that it was pulled from, even if the pen sweeps under the others first" {
+  tab = open_tab("/")
+  for bell in 1..=6 {
+    draw(tab, [(bell, 0), (7 - bell, 1), (7 - bell, 3)])
+    expect tab.texts(css(".bell.own")) == ["{bell}"] and knotted_path(tab, bell)[0] == bell
+  }
+}
+
+test "a reshaping keeps the rest of the line as it was drawn, and not as it was snapped" {
+  tab = open_tab("/?plait=111661-flowing-0-open")
+  expect knotted_path(tab, 1) == [1, 1, 1, 2, 3, 2]
+  draw(tab, [(2, 2), (3, 3)])
+  expect knotted_path(tab, 1) == [1, 2, 3, 4, 5, 4]
+}
+
 test "the rows that the page adds are labeled, and have no knots" {
   tab = open_tab("/")
   draw(tab, [(1, 1), (4, 4)])

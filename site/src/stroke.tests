@@ -72,3 +72,38 @@ test "no scribble changes a row above the highest that it reached" (
     }
   }
 }
+
+// A pen's position, in tenths of a place and of a row. It keeps to a few rows, so that it often
+// doubles back.
+type Across = Int where 0 <= it <= 50
+type Down = Int where -20 <= it <= 90
+
+// The slow model, in whole numbers. It says whether `place` is the nearest to where the pen last
+// crossed the middle of the row, and gives none if it never did.
+fn is_where_last_crossed(pen: [(Across, Down)], row: Int, place: Place) -> Bool? {
+  for i in reverse 1..pen.size {
+    ((from_x, from_y), (to_x, to_y)) = (pen[i - 1], pen[i])
+    if from_y == to_y or not (min(from_y, to_y) <= 10 * row <= max(from_y, to_y)) { continue }
+    error = (10 * place - from_x) * (to_y - from_y) - (10 * row - from_y) * (to_x - from_x)
+    return error.abs() <= 5 * (to_y - from_y).abs()
+  }
+
+  none
+}
+
+test "in any scribble, a row gets the place where the pen last crossed it" (
+  before: Drawing,
+  first: (Across, Down),
+  rest: List<(Across, Down)>,
+) {
+  pen = [first] + rest
+  after = draw(before, pen.map(((x, y)) => (F64(x) / 10.0, F64(y) / 10.0)))
+
+  // The claims say what a slide within one row does, and what a stroke from a bell does to row 0.
+  rows = pen.map(((_, y)) => max(y + 5, 0) / 10)
+  if rows.all(row => row == rows[0]) or (rows[0] == 0 and rows.last() == 0) { return }
+  for row, place in after {
+    if row == 0 and rows[0] == 0 { continue }
+    if is_where_last_crossed(pen, row, place) is some(is_right) { expect is_right }
+  }
+}
