@@ -10,7 +10,13 @@ Listener is Speaker {
 
 with test_tabs, Speaker = Listener {}
 
-fn strikes() -> List<Strike> { Speaker.strike.calls.map(call => call.args.strike) }
+// The real speaker can't sound a voice that it hasn't woken, so every test checks for that.
+fn strikes() -> List<Strike> {
+  struck = Speaker.strike.calls.map(call => call.args.strike)
+  woken = Speaker.wake.calls.map(call => call.args.voice)
+  expect struck.all(strike => woken.has(strike.voice))
+  struck
+}
 
 fn heard() -> Text { strikes().map(strike => "{strike.bell}").join("") }
 

@@ -1,0 +1,167 @@
+#!/usr/bin/env python3
+"""Listens to the built page in Chromium, and checks that it sounds the rows that it shows.
+
+A page test stops at the Speaker port, so this is what checks the real speaker. It knows a bell only
+by its note, as a listener would.
+"""
+import cmath
+import contextlib
+import http.server
+import json
+import math
+import os
+import queue
+import shutil
+import signal
+import subprocess
+import sys
+import tempfile
+import threading
+import urllib.parse
+from pathlib import Path
+
+SITE = Path(os.environ["SITE"])
+MICROPHONE = Path(__file__).with_name("microphone.js")
+
+# The strongest tone of each bell from 1 to 6, in hertz.
+TOWER_NOTES = [1174.7, 1046.5, 932.3, 880.0, 784.0, 698.5]
+HAND_NOTES = [880.0, 784.0, 698.5, 659.3, 587.3, 523.3]
+
+# Bell 3's line. With the rows that are added, every bell is heard in several places.
+PLAIT = "345654321-flowing-0-home"
+OWN_BELL = 3
+
+# A bell has been struck if this much of its note is new just after a beat.
+WINDOW_SECONDS = 0.05
+LEAST_RISE = 0.03
+
+reports = queue.Queue()
+
+
+class Host(http.server.SimpleHTTPRequestHandler):
+    """Serves the built site with the microphone in it, and takes the recording."""
+
+    def __init__(self, *args):
+        super().__init__(*args, directory=SITE)
+
+    def do_GET(self):
+        if self.path.startswith("/?"):
+            page = (SITE / "index.html").read_text(encoding="utf-8")
+            self.reply("text/html", page.replace("<head>", '<head><script src="/microphone.js"></script>'))
+        elif self.path == "/microphone.js":
+            self.reply("text/javascript", MICROPHONE.read_text(encoding="utf-8"))
+        else:
+            super().do_GET()
+
+    def do_POST(self):
+        report = json.loads(self.rfile.read(int(self.headers["Content-Length"])))
+        self.reply("text/plain", "")
+        reports.put(report)
+
+    def reply(self, content_type, text):
+        self.send_response(200)
+        self.send_header("Content-Type", f"{content_type}; charset=utf-8")
+        self.end_headers()
+        self.wfile.write(text.encode())
+
+    def log_message(self, *args):
+        pass
+
+
+def find_chromium():
+    names = [os.environ.get("CHROME"), os.environ.get("CHROME_PATH"), "chromium", "chromium-browser", "google-chrome"]
+    return next(filter(None, map(shutil.which, filter(None, names))), None) or sys.exit("Chromium wasn't found")
+
+
+def record(port, **settings):
+    query = urllib.parse.urlencode({"plait": PLAIT, **settings}, doseq=True)
+    with tempfile.TemporaryDirectory(ignore_cleanup_errors=True) as profile:
+        command = [find_chromium(), "--headless", f"--user-data-dir={profile}", "--disable-background-networking"]
+        if os.environ.get("STET_NO_BROWSER_SANDBOX") == "1":
+            command.append("--no-sandbox")
+        command += ["--remote-debugging-port=0", f"http://127.0.0.1:{port}/?{query}"]
+        browser = subprocess.Popen(command, stdout=subprocess.DEVNULL, stderr=subprocess.DEVNULL, start_new_session=True)
+        try:
+            report = reports.get(timeout=120)
+        except queue.Empty:
+            sys.exit("no recording came from Chromium")
+        finally:
+            with contextlib.suppress(ProcessLookupError):
+                os.killpg(browser.pid, signal.SIGKILL)
+            browser.wait()
+    if "error" in report:
+        sys.exit(report["error"])
+    return report
+
+
+def tone(wave, start, hertz, rate):
+    """A note's strength and phase, in the window that begins at this sample."""
+    size = round(WINDOW_SECONDS * rate)
+    total = sum(
+        wave[i] * math.sin(math.pi * (i - start) / size) * cmath.exp(2j * math.pi * hertz * i / rate)
+        for i in range(max(start, 0), start + size)
+    )
+    return total * math.pi / size
+
+
+def rise(wave, at, hertz, rate):
+    """How much of a note is new at this sample, or 0 if that's just the wavering of an earlier blow.
+
+    Phase counts, since a blow can partly cancel what's left of the bell's last one.
+    """
+    before = tone(wave, at - round(WINDOW_SECONDS * rate), hertz, rate)
+    new = abs(tone(wave, at, hertz, rate) - before)
+    return new if new > abs(before) else 0
+
+
+def expect(is_true, complaint):
+    if not is_true:
+        sys.exit(complaint)
+
+
+def check(port, notes, press, pace, rate):
+    # Two rows take thirteen beats, and the recording goes on for a few beats after the last row.
+    beat = 120 / (pace * 13)
+    beat_count = 80
+    report = record(port, press=press, pace=pace, rate=rate, seconds=math.ceil(beat_count * beat) + 1)
+    left, right = report["left"], report["right"]
+    both = [(a + b) / 2 for a, b in zip(left, right)]
+    case = f"{', '.join(press)} at {pace} rows a minute"
+
+    peak = max(map(abs, left + right))
+    expect(0.2 < peak < 1.0, f"{case}: it should be heard and not clip, but peaks at {peak:.2f}")
+
+    # What's struck on each beat from the first sound on, with a dot for silence.
+    first = next(i for i, sample in enumerate(both) if abs(sample) > 1e-4)
+    heard = ""
+    blows = {bell: [] for bell in range(1, 7)}
+    for count in range(beat_count):
+        at = first + round(count * beat * rate)
+        height, bell = max((rise(both, at, hertz, rate), i + 1) for i, hertz in enumerate(notes))
+        heard += str(bell) if height > LEAST_RISE else "."
+        if height > LEAST_RISE:
+            lean = abs(tone(right, at, notes[bell - 1], rate)) - abs(tone(left, at, notes[bell - 1], rate))
+            blows[bell].append((height, lean))
+
+    shown = "".join(row + "." * (i % 2) for i, row in enumerate(report["rows"]))
+    expect(len(report["rows"]) == 11, f"{case}: the page shows {shown}")
+    expect(heard == shown.ljust(beat_count, "."), f"{case}:\nshown {shown}\nheard {heard}")
+
+    loudness = {bell: sum(height for height, _ in blows[bell]) for bell in blows}
+    others = max(loudness[bell] for bell in blows if bell != OWN_BELL)
+    expect(loudness[OWN_BELL] > 1.2 * others, f"{case}: the drawn bell doesn't stand out in {loudness}")
+    expect(blows[1][0][1] < 0 < blows[6][0][1], f"{case}: bell 1 should be on the left, and 6 on the right")
+    print(f"{case}: heard {heard}, peaking at {peak:.2f}")
+
+
+def main():
+    host = http.server.ThreadingHTTPServer(("127.0.0.1", 0), Host)
+    threading.Thread(target=host.serve_forever, daemon=True).start()
+
+    # Choosing a voice wakes it, so the later cases have the other voice's sounds at hand too.
+    check(host.server_port, TOWER_NOTES, ["Ring it"], pace=40, rate=48_000)
+    check(host.server_port, HAND_NOTES, ["Tower bells", "Handbells", "Ring it"], pace=40, rate=44_100)
+    check(host.server_port, TOWER_NOTES, ["Handbells", "Tower bells", "Ring it"], pace=70, rate=44_100)
+
+
+main()
