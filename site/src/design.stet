@@ -1,5 +1,5 @@
 // A design is everything that someone chooses. The plait follows from it, and is always the same.
-import ./line { snap }
+import ./line { is_legal_step, snap }
 import ./plait { Plait }
 import ./row { Bell, Place, bell_count }
 import ./search { Options }
@@ -8,16 +8,23 @@ import ./stroke { Drawing, max_drawn_rows }
 pub data Design { drawing: Drawing = [], options: Options = Options {} }
 
 // The bell whose line is drawn.
-pub fn Design.bell(self) -> Bell? { @drawing.first().map(place => place + 1) }
+pub fn Design.bell(self) -> Bell? {
+  claim if @drawing.is_empty() { result is none } else { result == snap(@drawing).bell() }
+
+  @drawing.first().map(place => place + 1)
+}
 
 // The drawing after it's snapped.
 pub fn Design.line(self) -> List<Place> {
+  claim if @drawing.is_empty() { result.is_empty() } else { result == snap(@drawing).places }
+
   if @drawing.is_empty() { [] } else { snap(@drawing).places }
 }
 
 // The rows in which snapping had to move the line.
 pub fn Design.slips(self) -> List<Int> {
   claim every row, place in @drawing { result.has(row) == (snap(@drawing).places[row] != place) }
+  claim every i, row in result { 0 <= row < @drawing.size and (i == 0 or result[i - 1] < row) }
 
   var rows = List<Int>()
   for row, place in @line() {
@@ -47,12 +54,23 @@ pub fn Design.plait(self) -> Plait {
 // The drawing with one more row, in which the bell has moved this far right, or as far as it can.
 // On an empty sheet, that's the first row of bell 1's line.
 pub fn Design.stepped(self, sideways: Int) -> Drawing {
+  claim result.size == min(@drawing.size + 1, 61) and result[..@drawing.size] == @drawing
+
+  // An arrow key never draws a row that has to be snapped.
+  claim if 0 < @drawing.size < 61 and -1 <= sideways <= 1 {
+    is_legal_step(snap(@drawing).places[@drawing.size - 1], result[@drawing.size])
+  }
+
   if @drawing.size == max_drawn_rows { return @drawing }
   end = @line().last() else return [0]
   @drawing + [(end + sideways).clamp(0, bell_count - 1)]
 }
 
-pub fn Design.shortened(self) -> Drawing { @drawing[..max(@drawing.size - 1, 0)] }
+pub fn Design.shortened(self) -> Drawing {
+  claim result.size == max(@drawing.size - 1, 0) and @drawing[..result.size] == result
+
+  @drawing[..max(@drawing.size - 1, 0)]
+}
 
 const variations_to_try = 6
 

@@ -17,6 +17,14 @@ test "a digit starts a line, and the arrows draw it and rub it out" {
   expect rows(tab) == ["123456"]
 }
 
+test "on an empty sheet, the arrows start bell 1's line" {
+  tab = open_tab("/")
+  tab.click("Clear")
+  tab.press_in(lanes, "right")
+  tab.press("right")
+  expect knotted_path(tab, 1) == [1, 2]
+}
+
 test "a step goes on from where the bell is, and not from where it was drawn" {
   tab = open_tab("/")
   draw(tab, [(1, 1), (6, 2)])

@@ -10,7 +10,7 @@ spec fn moves_one_place_at_most(above: Row, below: Row) -> Bool {
 }
 
 pub type Plait { pub readonly rows: List<Row> }
-  claim @rows.size >= 1 and @rows[0] == rounds
+  claim @rows.size >= 1 and @rows[0] == rounds and @rows[0].bells == [1, 2, 3, 4, 5, 6]
   claim every i in 1..@rows.size { moves_one_place_at_most(@rows[i - 1], @rows[i]) }
 
 // Rings the proposed changes, which may go on past the end of the line. One that's missing, or that
