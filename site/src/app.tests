@@ -16,6 +16,54 @@ test "each strand passes through the places where the figures have its bell" {
   for bell in 1..=6 { expect drawn_path(tab, bell) == written_path(tab, bell) }
 }
 
+// A run of rows that are all drawn in one place. Long runs force repeats, and a leap between two of
+// them has to be snapped.
+type Run { place: Int, length: Size } where 1 <= place <= 6 and 1 <= length <= 15
+type Runs = List<Run> where 1 <= it.size <= 4
+
+// No claim says what a view draws, so this reads the rules back from the page.
+test "whatever is drawn, the figures keep the rules, and their notes are true" (
+  runs: Runs,
+  brings_home: Bool,
+) {
+  set_time_limit(2m)
+  drawn = runs.flat_map(run => List.filled(run.length, run.place))
+  digits = drawn.map(place => "{place}").join("")
+  tab = open_tab("/?plait={digits}-flowing-0-{if brings_home { "home" } else { "open" }}")
+  shown = rows(tab)
+  last = shown.size - 1
+  expect shown[0] == "123456" and shown.all(row => row.bytes.sorted() == "123456".bytes)
+  for i in 1..=last {
+    for place, bell in shown[i].bytes {
+      expect shown[i - 1].find(bell) is some(above) and (above - place).abs() <= 1
+    }
+  }
+
+  path = drawn_path(tab, drawn[0])
+  expect path == written_path(tab, drawn[0])
+  for i in 1..drawn.size {
+    expect (path[i] == drawn[i]) == ((drawn[i] - path[i - 1]).abs() <= 1)
+  }
+
+  added = shown.size - drawn.size
+  expect added == 0 or (brings_home and 1 <= added <= 8 and shown[last] == "123456")
+  expect tab.count(css(".added")) == added
+
+  var notes: List<Text> = ["start"]
+  for i in 1..=last {
+    if i == last and shown[i] == "123456" {
+      notes.push("home")
+    } else if shown[..i].find(shown[i]) is some(first) {
+      notes.push("repeats {first + 1}")
+    } else if i >= drawn.size {
+      notes.push("added")
+    }
+  }
+
+  expect tab.texts(css(".note")).filter(note => note != "") == notes
+  expect tab.count(css(".repeat")) == notes.count(note => note.starts_with("repeats"))
+}
+
 test "each row of figures is level with its knot, on any screen" {
   tab = open_tab("/")
   for width in [360, 760, 800, 1190, 1440] {

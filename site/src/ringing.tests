@@ -199,6 +199,15 @@ test "a tap on a bell sounds just that bell" {
   expect heard() == "5"
 }
 
+test "a tap on a bell adds no blow to a plait that's being rung, and doesn't stop it" {
+  tab = open_tab("/")
+  tab.click("Ring it")
+  wait(600ms)
+  draw(tab, [(1, 0)])
+  wait(500ms)
+  expect heard() == "12345" and tab.is_visible("Stop")
+}
+
 test "a stray finger sounds nothing while another is holding a bell" {
   tab = open_blank_tab()
   tab.add_touch_screen()
