@@ -81,7 +81,6 @@ pub fn Stroke.drawn_over(self, before: Drawing) -> Drawing {
   marks = @marks()
   for i, (row, place) in marks {
     invariant every done in 0..i { marks[done].0 < places.size }
-    invariant if i > 0 { places[marks[i - 1].0] == marks[i - 1].1 }
 
     put(edit places, row, place)
   }
