@@ -9,45 +9,61 @@ Draw the path of one bell through six. The page weaves the other five around it,
 
 It's written in Stet, whose pages are experimental. It has been tried only in Chromium.
 
-    stet run --watch    # serves it at http://127.0.0.1:8080
-    stet prove          # proves the claims
-    stet test           # runs the tests, some of them in Chromium
-    stet release        # writes the site to site/dist
+    stet run --watch       # serves it at http://127.0.0.1:8080
+    stet prove             # proves the claims
+    stet test              # runs the tests, some of them in Chromium
+    stet test --scripts    # also listens to the built page, which needs Python 3.10
+    stet release           # writes the site to site/dist
 
 ## Where the brief was open
 
 - **What is "only where it breaks that rule"?** The bell follows the drawing from the top. A row is moved only if the bell can't reach it from the row above, and then the bell steps toward it. So one wide leap can move several rows while the bell catches up, and rows above the leap never move. A hollow dot shows where each moved row was drawn.
-- **Whose line is it?** The first row is always 1 2 3 4 5 6, so a line belongs to the bell that it starts under.
-- **What if a line doesn't end where it began?** It isn't bent. Up to eight rows, labeled "added", go after it to get home. A switch turns that off.
+- **Whose line is it?** The first row is always 1 2 3 4 5 6, so a line belongs to the bell that it starts under. A stroke from a bell starts that bell's line, however it slants. A reshaping that goes up through the first row redraws that row too, and so can hand the line to another bell.
+- **What if a line doesn't end where it began?** It isn't bent. Up to eight rows, labeled "added", go after it to get home. They're also added if the bell is home and the other five can't be. A switch turns that off.
 - **Is the finish a repeat?** The starting order isn't marked in the last row, and is marked if it comes back anywhere else.
-- **Which matters more?** The search prefers fewer repeats to getting home, and then the fewest added rows.
-- A line has at most 61 rows. As in a tower, there's a beat's rest after every second row. Any change to the plait stops the ringing.
+- **Which matters more?** The search prefers fewer repeats to getting home, and then the fewest added rows. "Weave again" gives up none of the three.
+- A line has at most 61 rows. As in a tower, there's a beat's rest after every second row. Any change to the plait stops the ringing, and Undo doesn't start it again.
 
 ## The rules, and how they're checked
 
-These are **proved**, for every drawing and every setting:
+These are **proved**, for every drawing, stroke and setting:
 
 | Rule | Where |
 |-|-|
 | Every row has each bell exactly once. | row.stet |
 | A plait starts in 1 2 3 4 5 6, and no bell moves more than one place between rows. | plait.stet |
 | Snapping moves a row only if the bell can't reach it from the row above. A legal drawing isn't changed at all. | line.stet |
+| The list of snapped rows has just those that were moved, once each. | design.stet |
 | In the plait, the drawn bell is on its snapped line in every drawn row, whatever the search proposes. | plait.stet, design.stet |
+| At most eight rows are added, none with the switch off, and any that are end in 1 2 3 4 5 6. | search.stet, design.stet |
+| If "Weave again" finds a weave, it's a different one around the same line, with no more repeats. If the old one got home, so does the new one, in no more rows. | design.stet |
 | A row is found to be a repeat just when an earlier row has its order, apart from the finish. The count of them is exact. | plait.stet |
+| A stroke moves no drawn row that's above its highest point or below its lowest, each taken to the nearest row. | stroke.stet |
+| Only a stroke from a bell or from the line's last row can rub rows out, and the line then ends where the pen is lifted. | stroke.stet |
+| A line that's pulled down from a bell starts in that bell's place. A stroke that starts and ends at the bells leaves a line of two or more rows as it was. | stroke.stet |
+| An arrow key adds or removes one row at the end, if there's room, and leaves the rest. A row that it adds needs no snapping. | design.stet |
 | The list of blows to ring is the plait's rows, in order. | score.stet |
 
-The proofs are about the values that the page works out, and don't say that a call can't panic. The rest is **only tested**:
+Where the proofs stop:
 
-- Turning a pen's movements into a place for each row.
-- How good the search is. It matched a search of every weave on 120 short lines, and brought 30 long ones home with no repeats. It's brief, though, and on a very cramped line it can leave a repeat that another weave would avoid. "Weave again" may then find that one.
-- That the strands, figures, red marks and words on the page match the plait, and that the strikes sent to the speaker match it too, in order and in time.
+- They're about the values that the page works out, and not about what it shows or sounds, or which handler calls what. They don't say that a call can't panic.
+- The search itself isn't proved. Its answer is **checked on every weave**: a change that would pull the bell off its line is replaced, and added rows that break their rule are left off. It's proved that added rows which keep the rule are kept. That the search finds a way home, and never needs correcting, is only tested.
+- The rules for strokes are about the rows as they were drawn. Snapping comes afterward, so a reshaping can still shift the snapped line below it.
+
+The rest is **only tested**:
+
+- **Which place a stroke gives each row that it crosses,** against a model on generated scribbles. Turning the pointer's position into a point on the sheet, and filling the gap below a line's end, have hand-picked cases.
+- **How good the search is.** With the switch on, it gets every line of up to seven rows home with no repeat, in as few rows as any weave could, in each texture's first weave. With it off, it matched a search of every weave on 120 short lines. It also brought 30 long lines home with no repeats. It's brief, though. On a very cramped line it can leave a repeat that another weave would avoid, and on a longer line it can add a row too many, as it does on one of the 22,326 first weaves of eight rows. "Weave again" may then do better.
+- **That the page matches the plait.** The figures, the drawn bell's strand, the red marks and the "added" labels are read back for generated drawings. The other strands and the verdict have hand-picked cases.
+- **That the strikes sent to the speaker are the plait's,** in order and in time, and that a change stops them, under generated runs of button and key presses.
+- **That the real speaker sounds them.** site/test/listen.py records one plait from the built page's audio graph in Chromium, in both voices. It checks by pitch that each beat has the right bell and each rest has none, that the drawn bell is louder, and that nothing clips. It renders to memory on a stand-in clock, so it doesn't try a sound card, or a browser's rules about when a page may start to play.
 - The bells' pitches and fading, the keyboard, touch, Undo and links.
 
-No test listens to the browser's own audio output. Its level and timing were measured once by hand, and nobody has judged the tone by ear.
+Nobody has judged the tone by ear.
 
 ## The code
 
-It's all in site/src.
+It's all in site/src, apart from the listening script in site/test.
 
 | | |
 |-|-|
