@@ -51,6 +51,13 @@ test "a leap is snapped to single steps, and hollow dots show where it was drawn
   }
 }
 
+test "one stray knot doesn't drag the legal rows below it off their places" {
+  tab = open_tab("/?plait=1234566543211-flowing-0-home")
+  draw(tab, [(3, 10), (6, 10)])
+  expect knotted_path(tab, 1) == [1, 2, 3, 4, 5, 6, 6, 5, 4, 3, 2, 1, 1]
+  expect tab.count(css(".slip")) == 1
+}
+
 test "the line follows the pen alone, and the others come when it's lifted" {
   tab = open_tab("/")
   begin_stroke(tab, [(1, 1), (3, 3)])
