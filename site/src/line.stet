@@ -29,6 +29,15 @@ pub fn snap(drawn: [Place]) -> Line {
     }
   }
 
+  // If the bell can get from a row that's kept to a later one, it keeps that one or one on the way.
+  claim every from in 0..drawn.size {
+    every to in from + 1..drawn.size {
+      if result.places[from] == drawn[from] and (drawn[to] - drawn[from]).abs() <= to - from {
+        any row in from + 1..=to { result.places[row] == drawn[row] }
+      }
+    }
+  }
+
   var places: List<Place> = [drawn[0]]
   for i in 1..drawn.size {
     above = places[i - 1]
@@ -45,4 +54,16 @@ pub proof fn snapping_keeps_legal_rows(drawn: [Place], last: Int) {
   claim every i in 0..=last { snap(drawn).places[i] == drawn[i] }
 
   if last > 0 { snapping_keeps_legal_rows(drawn, last - 1) }
+}
+
+// No row is moved needlessly. If any legal line could keep a row, along with those that snapping
+// kept above it, then snapping keeps it too.
+pub proof fn snapping_keeps_all_it_can(drawn: [Place], rival: Line, row: Int) {
+  require rival.places.size == drawn.size and 0 <= row < drawn.size
+  require rival.places[row] == drawn[row]
+  require every above in 0..row {
+    if snap(drawn).places[above] == drawn[above] { rival.places[above] == drawn[above] }
+  }
+
+  claim snap(drawn).places[row] == drawn[row]
 }
