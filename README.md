@@ -17,7 +17,7 @@ It's written in Stet, whose pages are experimental. It has been tried only in Ch
 
 ## Where the brief was open
 
-- **What is "only where it breaks that rule"?** The bell follows the drawing from the top. A row is moved only if the bell can't reach it from the row above, and then the bell steps toward it. So one wide leap can move several rows while the bell catches up, and rows above the leap never move. A hollow dot shows where each moved row was drawn.
+- **What is "only where it breaks that rule"?** The bell follows the drawing from the top. A row is moved only if the bell has no time to get there from the last row that it kept, and then it goes as near as it can without losing the next. So one wide leap can move several rows while the bell catches up, and rows above the leap never move. A hollow dot shows where each moved row was drawn.
 - **Whose line is it?** The first row is always 1 2 3 4 5 6, so a line belongs to the bell that it starts under. A stroke from a bell starts that bell's line, however it slants. A reshaping that goes up through the first row redraws that row too, and so can hand the line to another bell.
 - **What if a line doesn't end where it began?** It isn't bent. Up to eight rows, labeled "added", go after it to get home. They're also added if the bell is home and the other five can't be. A switch turns that off.
 - **Is the finish a repeat?** The starting order isn't marked in the last row, and is marked if it comes back anywhere else.
@@ -32,7 +32,7 @@ These are **proved**, for every drawing, stroke and setting:
 |-|-|
 | Every row has each bell exactly once. | row.stet |
 | A plait starts in 1 2 3 4 5 6, and no bell moves more than one place between rows. | plait.stet |
-| Snapping moves a row only if the bell can't reach it from the row above. A legal drawing isn't changed at all. | line.stet |
+| Snapping moves a row only if no legal line could keep it along with the rows that were kept above it. A legal drawing isn't changed at all. | line.stet |
 | The list of snapped rows has just those that were moved, once each. | design.stet |
 | In the plait, the drawn bell is on its snapped line in every drawn row, whatever the search proposes. | plait.stet, design.stet |
 | At most eight rows are added, none with the switch off, and any that are end in 1 2 3 4 5 6. | search.stet, design.stet |

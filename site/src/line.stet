@@ -15,36 +15,58 @@ pub type Line { pub readonly places: List<Place> }
 // The first row is always rounds, so where a line starts decides whose line it is.
 pub fn Line.bell(self) -> Bell { @places[0] + 1 }
 
-// The bell follows the drawing from the top. Where it can't reach what was drawn, it takes one step
-// toward it.
+// Whether a bell that's in `place` in one row has time to get to where a later row was drawn.
+spec fn can_reach(drawn: [Place], row: Int, place: Int, later: Int) -> Bool {
+  (drawn[later] - place).abs() <= later - row
+}
+
+// The bell follows the drawing from the top, and keeps every row that it can get to in time. In the
+// rows between, it goes as near to the drawing as it can.
 pub fn snap(drawn: [Place]) -> Line {
   require drawn.size >= 1
   claim result.places.size == drawn.size and result.places[0] == drawn[0]
-  claim every i in 1..drawn.size {
-    above = result.places[i - 1]
-    if is_legal_step(above, drawn[i]) {
-      result.places[i] == drawn[i]
-    } else {
-      result.places[i] == if drawn[i] > above { above + 1 } else { above - 1 }
+  claim every i in 1..drawn.size { follows(drawn, i, result.places[i - 1], result.places[i]) }
+
+  var places: List<Place> = [drawn[0]]
+  for i in 1..drawn.size { places.push(next_place(drawn, i, places[i - 1])) }
+
+  Line { places }
+}
+
+// What a step from `above` to `place` owes to the drawing.
+spec fn follows(drawn: [Place], row: Int, above: Place, place: Place) -> Bool {
+  // It puts a row out of reach only for the sake of an earlier one.
+  keeps_rows_in_reach = every later in row..drawn.size {
+    if can_reach(drawn, row - 1, above, later) {
+      any goal in row..=later { can_reach(drawn, row, place, goal) }
     }
   }
 
-  // If the bell can get from a row that's kept to a later one, it keeps that one or one on the way.
-  claim every from in 0..drawn.size {
-    every to in from + 1..drawn.size {
-      if result.places[from] == drawn[from] and (drawn[to] - drawn[from]).abs() <= to - from {
-        any row in from + 1..=to { result.places[row] == drawn[row] }
+  // Any step that's nearer to the drawing would lose a row.
+  is_as_near_as_it_can_be = every other in above - 1..=above + 1 {
+    if (other - drawn[row]).abs() < (place - drawn[row]).abs() {
+      any goal in row..drawn.size {
+        can_reach(drawn, row, place, goal) and not can_reach(drawn, row, other, goal)
       }
     }
   }
 
-  var places: List<Place> = [drawn[0]]
-  for i in 1..drawn.size {
-    above = places[i - 1]
-    places.push(drawn[i].clamp(above - 1, above + 1))
+  keeps_rows_in_reach and is_as_near_as_it_can_be
+}
+
+fn next_place(drawn: [Place], row: Int, above: Place) -> Place {
+  require 1 <= row < drawn.size
+  claim is_legal_step(above, result) and follows(drawn, row, above, result)
+
+  nearest = drawn[row].clamp(above - 1, above + 1)
+  for goal in row..drawn.size {
+    steps_left = goal - row
+    if (drawn[goal] - above).abs() <= steps_left + 1 {
+      return nearest.clamp(drawn[goal] - steps_left, drawn[goal] + steps_left)
+    }
   }
 
-  Line { places }
+  nearest
 }
 
 // Nobody loses a legal drawing, or any of the legal part before their first slip.
@@ -66,4 +88,31 @@ pub proof fn snapping_keeps_all_it_can(drawn: [Place], rival: Line, row: Int) {
   }
 
   claim snap(drawn).places[row] == drawn[row]
+
+  if row > 0 { heads_for_a_row(drawn, rival, row, row - 1) }
+}
+
+// Until the bell gets to a row that the rival keeps, it has that row or an earlier one in reach.
+proof fn heads_for_a_row(drawn: [Place], rival: Line, row: Int, at: Int) {
+  require rival.places.size == drawn.size and 0 <= at < row < drawn.size
+  require rival.places[row] == drawn[row]
+  require every above in 0..row {
+    if snap(drawn).places[above] == drawn[above] { rival.places[above] == drawn[above] }
+  }
+
+  claim any goal in at + 1..=row { can_reach(drawn, at, snap(drawn).places[at], goal) }
+
+  if snap(drawn).places[at] == drawn[at] {
+    moves_a_place_a_row(rival, at, row)
+    prove can_reach(drawn, at, snap(drawn).places[at], row)
+  } else {
+    heads_for_a_row(drawn, rival, row, at - 1)
+  }
+}
+
+proof fn moves_a_place_a_row(line: Line, from: Int, to: Int) {
+  require 0 <= from <= to < line.places.size
+  claim (line.places[to] - line.places[from]).abs() <= to - from
+
+  if from < to { moves_a_place_a_row(line, from, to - 1) }
 }

@@ -88,9 +88,9 @@ test "a line is the bell's that it was pulled from, even if the pen sweeps under
 
 test "a reshaping keeps the rest of the line as it was drawn, and not as it was snapped" {
   tab = open_tab("/?plait=111661-flowing-0-open")
-  expect knotted_path(tab, 1) == [1, 1, 1, 2, 3, 2]
+  expect knotted_path(tab, 1) == [1, 1, 1, 2, 2, 1]
   draw(tab, [(2, 2), (3, 3)])
-  expect knotted_path(tab, 1) == [1, 2, 3, 4, 5, 4]
+  expect knotted_path(tab, 1) == [1, 2, 3, 3, 2, 1]
 }
 
 test "the rows that the page adds are labeled, and have no knots" {
