@@ -146,6 +146,19 @@ test "the sheet grows under the pen, as far as 61 rows" {
   expect tab.count(css(".pegs")) == 60
 }
 
+test "the added rows below row 61 aren't the end of the line" {
+  tab = open_tab("/?plait={"1234566543".repeat(6)}4-flowing-0-home")
+  tab.resize(1280, 3000)
+  before = knotted_path(tab, 1)
+  expect rows(tab).size == 64
+
+  draw(tab, [(2, 64)])
+  expect knotted_path(tab, 1) == before
+
+  draw(tab, [(3, 64), (3, 59)])
+  expect knotted_path(tab, 1) == before[..58] + [4, 3, 3]
+}
+
 test "a finger draws, a second one is ignored, and an interrupted stroke is forgotten" {
   tab = open_blank_tab()
   tab.add_touch_screen()
