@@ -26,6 +26,8 @@ pub fn Point.row(self) -> Int {
   @down.round().to_int_clamped(0, max_drawn_rows - 1)
 }
 
+spec fn Point.is_below(self, row: Int) -> Bool { @down > F64(row) + 0.501 }
+
 pub type Stroke { pub readonly points: List<Point> }
   claim @points.size >= 1
 
@@ -64,6 +66,13 @@ pub fn Stroke.drawn_over(self, before: Drawing) -> Drawing {
   claim if not holds_end { result.size >= before.size and result.size > @tip().row() }
   claim if holds_end and not is_called_off { result.size == @tip().row() + 1 }
   claim result.size <= before.size or @passes(result.size - 1)
+
+  // The same goes by where the pen really was, however far down the sheet that is.
+  claim every row, place in before {
+    if every point in @points { point.is_below(row) } { row < result.size and result[row] == place }
+  }
+
+  claim if @start().is_below(max(before.size - 1, 0)) { result.size >= before.size }
 
   // A line belongs to the bell that it was pulled from, and a tap on a bell doesn't wipe one out.
   claim if is_called_off {

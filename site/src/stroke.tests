@@ -67,9 +67,7 @@ test "no scribble changes a row above the highest that it reached" (
   points = ([first] + rest).map(((x, y)) => (F64(x) / 10.0, F64(y) / 1.7))
   after = draw(before, points)
   for row, place in before {
-    if points.all(((_, down)) => down > F64(row) + 0.5) and row < max_drawn_rows - 1 {
-      expect after[row] == place
-    }
+    if points.all(((_, down)) => down > F64(row) + 0.5) { expect after[row] == place }
   }
 }
 
