@@ -12,18 +12,24 @@ pub type Drawing = List<Place> where it.size <= max_drawn_rows
 // A point on the sheet. Whole numbers are the middles of places and of rows.
 pub data Point { across: F64, down: F64 }
 
-// These two give the nearest place and row. A point that's off the sheet counts as on its edge.
+// The nearest place. A point that's off the sheet counts as on its edge.
 pub fn Point.place(self) -> Place {
   claim if -0.5 < @across < 5.5 { (F64(result) - @across).abs() <= 0.501 }
 
   @across.round().to_int_clamped(0, bell_count - 1)
 }
 
+// The nearest row. The bells count as the first, and everything below the last that can be drawn
+// counts as one more.
 pub fn Point.row(self) -> Int {
-  claim 0 <= result <= 60
+  claim 0 <= result <= 61
+  claim every row in 0..=60 {
+    if @is_below(row) { result > row }
+  }
+
   claim if -0.5 < @down < 60.5 { (F64(result) - @down).abs() <= 0.501 }
 
-  @down.round().to_int_clamped(0, max_drawn_rows - 1)
+  @down.round().to_int_clamped(0, max_drawn_rows)
 }
 
 spec fn Point.is_below(self, row: Int) -> Bool { @down > F64(row) + 0.501 }
@@ -57,15 +63,18 @@ pub fn Stroke.drawn_over(self, before: Drawing) -> Drawing {
   spec is_from_a_bell = @start().row() == 0
   spec holds_end = is_from_a_bell or @start().row() == before.size - 1
   spec is_called_off = is_from_a_bell and @tip().row() == 0 and before.size > 1
+  spec rows_to_tip = min(@tip().row() + 1, 61)
 
   // No stroke moves a row that it didn't pass, and only one that holds the end rubs any out.
   claim every row, place in before {
     if row < result.size and not @passes(row) { result[row] == place }
   }
 
-  claim if not holds_end { result.size >= before.size and result.size > @tip().row() }
-  claim if holds_end and not is_called_off { result.size == @tip().row() + 1 }
-  claim result.size <= before.size or @passes(result.size - 1)
+  claim if not holds_end { result.size >= max(before.size, rows_to_tip) }
+  claim if holds_end and not is_called_off { result.size == rows_to_tip }
+  claim result.size <= before.size
+    or @passes(result.size - 1)
+    or (result.size == 61 and @passes(61))
 
   // The same goes by where the pen really was, however far down the sheet that is.
   claim every row, place in before {
@@ -78,7 +87,7 @@ pub fn Stroke.drawn_over(self, before: Drawing) -> Drawing {
   claim if is_called_off {
     result == before
   } else if @stays_in_its_row() {
-    result[@tip().row()] == @tip().place()
+    @tip().row() == 61 or result[@tip().row()] == @tip().place()
   } else if is_from_a_bell {
     result[0] == @start().place()
   }
@@ -95,12 +104,13 @@ pub fn Stroke.drawn_over(self, before: Drawing) -> Drawing {
   }
 
   if first_row == 0 or first_row == before.size - 1 { places.truncate(@tip().row() + 1) }
+  places.truncate(max_drawn_rows)
   places
 }
 
 // Each row that the pen has passed and the place where it did so, in the order that it passed them.
 fn Stroke.marks(self) -> List<(Int, Place)> {
-  claim every mark in result { 0 <= mark.0 < max_drawn_rows and @passes(mark.0) }
+  claim every mark in result { 0 <= mark.0 <= max_drawn_rows and @passes(mark.0) }
   claim any mark in result { mark.0 == @tip().row() }
 
   // The last mark wins.

@@ -42,6 +42,10 @@ test "a tap below the end is joined to it by a straight line" {
   expect draw([], [(4.0, 2.0)]) == [4, 4, 4]
 }
 
+test "a tap below the last row that can be drawn takes the line as far as that row" {
+  expect draw(List.filled(59, 0), [(3.0, 64.0)])[58..] == [0, 1, 2]
+}
+
 test "a tap below an end that was snapped is joined to where that end is seen" {
   expect draw([0, 5], [(1.0, 4.0)]) == [0, 5, 1, 1, 1]
 }
