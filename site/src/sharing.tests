@@ -28,6 +28,18 @@ test "a reload keeps the line, and updating the address doesn't take the keyboar
   expect knotted_path(tab, 4) == [4, 3]
 }
 
+test "a reload keeps a line that was drawn without a pause" {
+  tab = open_tab("/")
+  tab.press("4")
+  for _ in 0..20 {
+    wait(250ms)
+    tab.press("down")
+  }
+
+  tab.reload()
+  expect knotted_path(tab, 4)[..19] == List.filled(19, 4)
+}
+
 test "updating the address doesn't scroll the window" {
   tab = open_tab("/?plait={"1".repeat(61)}-calm-0-open")
   tab.press_in(css(".lanes"), "up")
@@ -44,4 +56,10 @@ test "a link can't get an illegal line past the rules" {
 test "a damaged link is reported, and the page still works" {
   tab = open_tab("/?plait=12x")
   expect tab.is_visible("That link is damaged, so here’s another plait.") and rows(tab).size == 23
+}
+
+test "a damaged link stays in the address, where it can be mended" {
+  tab = open_tab("/?plait=1234-calm-0-home.")
+  wait(2s)
+  expect tab.address() == "/?plait=1234-calm-0-home."
 }
