@@ -40,6 +40,37 @@ test "a reload keeps a line that was drawn without a pause" {
   expect knotted_path(tab, 4)[..19] == List.filled(19, 4)
 }
 
+// Each tick is 100 ms, and says whether a key is pressed at its start.
+type Ticks = List<Bool> where it.size <= 30
+
+// Browsers limit how often a page may change its address, so it can't simply follow every key.
+test "the address changes only for an edit, within 400 ms of it, and at most every 300 ms" (
+  ticks: Ticks,
+) {
+  set_time_limit(2m)
+  opened = each("/", "/?plait=12-flowing-0-home", "/?plait=12x")
+  tab = open_tab(opened)
+
+  // The address that each edit calls for, and how many edits had been made by each tick.
+  var addresses: List<Text> = [opened], edit_counts = List<Int>()
+  var shown: Text = opened, last_change = -3
+  for tick, is_pressed in ticks + List.filled(4, false) {
+    if is_pressed {
+      tab.press(if addresses.size == 1 { "4" } else { "down" })
+      addresses.push("/?plait={"4".repeat(addresses.size)}-flowing-0-home")
+    }
+
+    edit_counts.push(addresses.size - 1)
+    wait(100ms)
+    overdue = if tick < 3 { 0 } else { edit_counts[tick - 3] }
+    expect addresses[overdue..].has(tab.address())
+    if tab.address() != shown {
+      expect tick - last_change >= 3
+      (shown, last_change) = (tab.address(), tick)
+    }
+  }
+}
+
 test "updating the address doesn't scroll the window" {
   tab = open_tab("/?plait={"1".repeat(61)}-calm-0-open")
   tab.press_in(css(".lanes"), "up")
