@@ -2,24 +2,29 @@
 import browser
 import router
 import widgets/toasts
-import ./design { welcome }
+import ./design { Design, welcome }
 import ./link
 import ./studio
 
-task open_link {
-  code = router.query("plait") else return
-  match link.read(code) {
-    some(design) => studio.open(design)
-    none => toasts.show("That link is damaged, so here’s another plait.", kind: :warning)
+task keep_address {
+  open_link()
+  loop {
+    await until (linked_design() else welcome) != studio.current
+    update_address()
+
+    // Browsers limit how often a page may change its address.
+    await sleep(350ms)
   }
 }
 
-// This waits for a pause, because browsers limit how often a page may change its address.
-task keep_address {
-  restart on studio.current
+fn linked_design() -> Design? { link.read(try router.query("plait")) }
 
-  await sleep(300ms)
-  if studio.current != welcome or router.query("plait") is not none { update_address() }
+fn open_link() {
+  if router.query("plait") is none { return }
+  match linked_design() {
+    some(design) => studio.open(design)
+    none => toasts.show("That link is damaged, so here’s another plait.", kind: :warning)
+  }
 }
 
 fn update_address() { router.replace("?plait={link.write(studio.current)}") }

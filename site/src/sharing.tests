@@ -43,17 +43,23 @@ test "a reload keeps a line that was drawn without a pause" {
 // Each tick is 100 ms, and says whether a key is pressed at its start.
 type Ticks = List<Bool> where it.size <= 30
 
+table Arrival | address: Str {
+  unlinked    | "/"
+  linked      | "/?plait=12-flowing-0-home"
+  damaged     | "/?plait=12x"
+}
+
 // Browsers limit how often a page may change its address, so it can't simply follow every key.
 test "the address changes only for an edit, within 400 ms of it, and at most every 300 ms" (
+  arrival: Arrival,
   ticks: Ticks,
 ) {
   set_time_limit(2m)
-  opened = each("/", "/?plait=12-flowing-0-home", "/?plait=12x")
-  tab = open_tab(opened)
+  tab = open_tab(arrival.address)
 
   // The address that each edit calls for, and how many edits had been made by each tick.
-  var addresses: List<Text> = [opened], edit_counts = List<Int>()
-  var shown: Text = opened, last_change = -3
+  var addresses: List<Text> = [arrival.address], edit_counts = List<Int>()
+  var shown: Text = arrival.address, last_change = -3
   for tick, is_pressed in ticks + List.filled(4, false) {
     if is_pressed {
       tab.press(if addresses.size == 1 { "4" } else { "down" })
@@ -63,10 +69,11 @@ test "the address changes only for an edit, within 400 ms of it, and at most eve
     edit_counts.push(addresses.size - 1)
     wait(100ms)
     overdue = if tick < 3 { 0 } else { edit_counts[tick - 3] }
-    expect addresses[overdue..].has(tab.address())
-    if tab.address() != shown {
+    address = tab.address()
+    expect addresses[overdue..].has(address)
+    if address != shown {
       expect tick - last_change >= 3
-      (shown, last_change) = (tab.address(), tick)
+      (shown, last_change) = (address, tick)
     }
   }
 }
