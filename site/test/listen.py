@@ -154,6 +154,17 @@ def check(port, notes, press, pace, rate):
     print(f"{case}: heard {heard}, peaking at {peak:.2f}")
 
 
+def check_slow_start(port, warm_up, blow_counts):
+    """Rings the whole plait on a sound card that takes this many milliseconds to start."""
+    beat = 120 / (40 * 13)
+    times = record(port, press="Ring it", pace=40, rate=8_000, seconds=18, warm_up=warm_up)["bookings"]
+    closest = min(later - earlier for earlier, later in zip(times, times[1:]))
+    case = f"after {warm_up} ms of warming up"
+    expect(closest > 0.89 * beat, f"{case}: two bells clash, {closest * 1000:.0f} ms apart")
+    expect(len(times) in blow_counts, f"{case}: {len(times)} blows were struck")
+    print(f"{case}: {len(times)} blows, at least {closest * 1000:.0f} ms apart")
+
+
 def main():
     host = http.server.ThreadingHTTPServer(("127.0.0.1", 0), Host)
     threading.Thread(target=host.serve_forever, daemon=True).start()
@@ -162,6 +173,10 @@ def main():
     check(host.server_port, TOWER_NOTES, ["Ring it"], pace=40, rate=48_000)
     check(host.server_port, HAND_NOTES, ["Tower bells", "Handbells", "Ring it"], pace=40, rate=44_100)
     check(host.server_port, TOWER_NOTES, ["Handbells", "Tower bells", "Ring it"], pace=70, rate=44_100)
+
+    # The plait has 66 blows. Those of the first three seconds can't all be made up.
+    check_slow_start(host.server_port, 400, blow_counts=[66])
+    check_slow_start(host.server_port, 3000, blow_counts=range(53, 66))
 
 
 main()

@@ -7,6 +7,9 @@ const settings = new URLSearchParams(location.search)
 const sampleRate = Number(settings.get("rate"))
 const seconds = Number(settings.get("seconds"))
 
+// How many milliseconds the sound takes to start, as it does with wireless headphones.
+const warmUp = Number(settings.get("warm_up"))
+
 const realTimeout = window.setTimeout.bind(window)
 const settle = () => new Promise(done => realTimeout(done))
 
@@ -44,9 +47,17 @@ window.AudioContext = class extends OfflineAudioContext {
     super(2, seconds * sampleRate, sampleRate)
     context = this
   }
-  get state() { return this.resumedAt === null ? "suspended" : "running" }
-  get currentTime() { return this.resumedAt === null ? 0 : (now - this.resumedAt) / 1000 }
-  async resume() { this.resumedAt ??= now }
+  get state() { return this.resumedAt === null || now < this.resumedAt ? "suspended" : "running" }
+  get currentTime() { return this.state === "running" ? (now - this.resumedAt) / 1000 : 0 }
+  async resume() { this.resumedAt ??= now + warmUp }
+}
+
+// When each strike is booked for, in seconds on the audio clock.
+const bookings = []
+const realStart = AudioBufferSourceNode.prototype.start
+AudioBufferSourceNode.prototype.start = function (time) {
+  bookings.push(time)
+  realStart.call(this, time)
 }
 
 async function record() {
@@ -65,6 +76,7 @@ async function record() {
   const sound = await context.startRendering()
   return {
     rows: [...document.querySelectorAll(".figures")].map(row => row.textContent),
+    bookings,
     left: [...sound.getChannelData(0)],
     right: [...sound.getChannelData(1)],
   }
