@@ -21,19 +21,22 @@ pub port Speaker {
   strike(strike: Strike)
 }
 
-// The page's timers are unsteady, so each strike is booked this many seconds ahead on the audio
-// clock.
-const lead_seconds = 0.07
+// The page's timers are unsteady, so each strike is booked this far ahead on the audio clock.
+const lead = 70ms
 
 // When to sound a strike. It keeps exact time with the last one, unless the two clocks have drifted
 // too far apart for that, as they do when the page has been held up.
-fn strike_time(now: F64, last_time: F64, gap: Duration?) -> F64 {
+fn strike_time(now: Duration, last_time: Duration, gap: Duration?) -> Duration {
+  // Whatever the clocks do, a bell never crowds the one before it, and isn't long in coming.
+  claim if gap is some(rest) and rest > 0s { result >= last_time + (rest - rest / 10) }
+  claim now <= result <= now + 1s
+
   if gap is some(rest) {
-    in_time = last_time + rest.float_seconds()
-    if now <= in_time <= now + 3.0 * lead_seconds { return in_time }
+    in_time = last_time + rest
+    if now <= in_time <= now + lead * 3 { return in_time }
   }
 
-  now + lead_seconds
+  now + lead
 }
 
 // The audio graph. Each bell is sent to `mixer`, which is heard both directly and through an echo.
@@ -61,7 +64,7 @@ fn buffer_of(context: AudioContext, channels: [List<F32>]) -> AudioBuffer {
 
 var belfry: Belfry? = none
 var sounds = Map<(Voice, Int), AudioBuffer>()
-var last_strike_time = 0.0
+var last_strike_time = 0s
 
 pub data WebAudio {}
 
@@ -90,8 +93,9 @@ fn play(strike: Strike) {
   // The bells hang from left to right, as they're drawn.
   panner = StereoPannerNode(context, pan: (F64(strike.bell) - 3.5) / 5.0)
   source.connect(GainNode(context, gain: strike.loudness)).connect(panner).connect(mixer)
-  @last_strike_time = strike_time(context.current_time, @last_strike_time, strike.gap)
-  source.start(@last_strike_time)
+  now = Duration.from_float_seconds(context.current_time) else panic("the audio clock is a time")
+  @last_strike_time = strike_time(now, @last_strike_time, strike.gap)
+  source.start(@last_strike_time.float_seconds())
 }
 
 // If the browser refuses, the next `wake` asks again.
@@ -103,7 +107,7 @@ action resume(context: AudioContext) {
 
 // A timer that's a little late or early doesn't disturb the beat, and one that's very late restarts
 // it.
-expect strike_time(10.22, 10.0, 250ms) == 10.25
-expect strike_time(10.15, 10.0, 250ms) == 10.25
-expect strike_time(11.0, 10.0, 250ms) == 11.0 + lead_seconds
-expect strike_time(10.1, 10.0, none) == 10.1 + lead_seconds
+expect strike_time(10.22s, 10s, 250ms) == 10.25s
+expect strike_time(10.15s, 10s, 250ms) == 10.25s
+expect strike_time(11s, 10s, 250ms) == 11s + lead
+expect strike_time(10.1s, 10s, none) == 10.1s + lead
