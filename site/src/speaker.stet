@@ -25,18 +25,23 @@ pub port Speaker {
 const lead = 70ms
 
 // When to sound a strike. It keeps exact time with the last one, unless the two clocks have drifted
-// too far apart for that, as they do when the page has been held up.
-fn strike_time(now: Duration, last_time: Duration, gap: Duration?) -> Duration {
+// apart. If the page was held up, the beat starts afresh. If the sound is behind, it hurries a
+// little to catch up, and once it's a second behind, the strike is left out.
+fn strike_time(now: Duration, last_time: Duration, gap: Duration?) -> Duration? {
   // Whatever the clocks do, a bell never crowds the one before it, and isn't long in coming.
-  claim if gap is some(rest) and rest > 0s { result >= last_time + (rest - rest / 10) }
-  claim now <= result <= now + 1s
-
-  if gap is some(rest) {
-    in_time = last_time + rest
-    if now <= in_time <= now + lead * 3 { return in_time }
+  claim if result is some(time) {
+    now <= time <= now + 1s
+      and if gap is some(rest) and rest > 0s { time >= last_time + (rest - rest / 10) }
   }
 
-  now + lead
+  claim if result is none { gap is some(rest) and last_time + rest.abs() > now + 1s }
+
+  rest = gap else return now + lead
+  in_time = last_time + rest
+  if in_time < now { return now + lead }
+  if in_time <= now + lead * 3 { return in_time }
+  hurried = last_time + (rest - rest / 10)
+  if hurried <= now + 1s { max(hurried, now) } else { none }
 }
 
 // The audio graph. Each bell is sent to `mixer`, which is heard both directly and through an echo.
@@ -88,14 +93,15 @@ fn prepare(voice: Voice) -> Bool {
 fn play(strike: Strike) {
   Belfry { context, mixer } = @belfry else return
   sound = @sounds.get((strike.voice, strike.bell)) else panic("a voice is woken before it's struck")
+  now = Duration.from_float_seconds(context.current_time) else panic("the audio clock is a time")
+  time = strike_time(now, @last_strike_time, strike.gap) else return
   source = AudioBufferSourceNode(context, buffer: sound)
 
   // The bells hang from left to right, as they're drawn.
   panner = StereoPannerNode(context, pan: (F64(strike.bell) - 3.5) / 5.0)
   source.connect(GainNode(context, gain: strike.loudness)).connect(panner).connect(mixer)
-  now = Duration.from_float_seconds(context.current_time) else panic("the audio clock is a time")
-  @last_strike_time = strike_time(now, @last_strike_time, strike.gap)
-  source.start(@last_strike_time.float_seconds())
+  source.start(time.float_seconds())
+  @last_strike_time = time
 }
 
 // If the browser refuses, the next `wake` asks again.
@@ -111,3 +117,7 @@ expect strike_time(10.22s, 10s, 250ms) == 10.25s
 expect strike_time(10.15s, 10s, 250ms) == 10.25s
 expect strike_time(11s, 10s, 250ms) == 11s + lead
 expect strike_time(10.1s, 10s, none) == 10.1s + lead
+
+// Sound that has fallen behind catches up a little at a time.
+expect strike_time(10s, 10.07s, 250ms) == 10.295s
+expect strike_time(10s, 10.9s, 250ms) is none
