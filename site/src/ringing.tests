@@ -249,3 +249,17 @@ test "the window follows the bells down a long plait, until someone scrolls it" 
   wait(5s)
   expect tab.bounding_box(css("[aria-current]")).y > 700.0
 }
+
+test "the window stops following the bells when Tab moves to a setting" {
+  set_time_limit(2m)
+  tab = open_tab("/")
+  tab.resize(1000, 500)
+  tab.set_frame_rate(2)
+  tab.set_reduced_motion(true)
+  tab.press_in("Plain Bob", "enter")
+  wait(50s)
+  expect tab.bounding_box("Stubborn").y < 0.0
+  tab.press("tab")
+  wait(4s)
+  expect tab.is_focused("Stubborn") and 0.0 < tab.bounding_box("Stubborn").y < 500.0
+}
