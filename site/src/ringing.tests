@@ -263,3 +263,39 @@ test "the window stops following the bells when Tab moves to a setting" {
   wait(4s)
   expect tab.is_focused("Stubborn") and 0.0 < tab.bounding_box("Stubborn").y < 500.0
 }
+
+type Start = by_click | by_enter | by_space
+type Input = wheel | click | page_up | tab_key
+
+test "however the ringing starts, the window follows it, until any kind of input takes over" {
+  set_time_limit(2m)
+  (start, input) = each(
+    (Start.by_click, Input.page_up),
+    (Start.by_enter, Input.wheel),
+    (Start.by_space, Input.tab_key),
+    (Start.by_space, Input.click),
+  )
+  tab = open_tab("/?plait={"123456654321".repeat(3)}1-flowing-0-home")
+  tab.resize(1000, 400)
+  tab.set_frame_rate(2)
+  tab.set_reduced_motion(true)
+  tab.type("Pace", "70")
+  match start {
+    :by_click => tab.click("Ring it")
+    :by_enter => tab.press_in("Ring it", "enter")
+    :by_space => tab.press_in(lanes, "space")
+  }
+
+  wait(15s)
+  expect 0.0 < tab.bounding_box(css("[aria-current]")).y < 400.0
+
+  match input {
+    :wheel => tab.scroll_by(css("h1"), 0.0, -3000.0)
+    :click => tab.click(css("h1"))
+    :page_up => tab.press("pageup")
+    :tab_key => tab.press("tab")
+  }
+
+  wait(7s)
+  expect tab.bounding_box(css("[aria-current]")).y > 400.0
+}
