@@ -41,10 +41,15 @@ const bell_keys: List<Command<Request>> = rounds.bells.map(bell => Command<Reque
 var listener = shortcuts.Listener()
 
 pub fn press_on_sheet(event: KeyEvent) {
-  if @listener.press(event, on_sheet) is some(request) { obey(request) }
+  request = @listener.press(event, on_sheet) else return
+
+  // Otherwise the Space that starts the bells would go on to stop the window from following them.
+  event.stop_propagation()
+  obey(request)
 }
 
 pub fn press_anywhere(event: KeyEvent) {
+  ringing.stop_following()
   if @listener.press(event, anywhere + bell_keys) is some(request) { obey(request) }
 }
 

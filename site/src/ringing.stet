@@ -110,9 +110,11 @@ task stop_at_a_change {
 }
 
 // Someone who scrolls, or reaches for a setting, mustn't be dragged back to the bells.
-task stop_following {
+pub fn stop_following() { @is_following = false }
+
+task stop_following_at_a_pointer {
   run while @is_following
 
   await Window.wait_for(["wheel", "pointerdown"])
-  @is_following = false
+  stop_following()
 }
