@@ -75,6 +75,19 @@ test "Stop stops it, and it starts again from the top with no second band of rin
   expect heard() == "123" + "12345"
 }
 
+test "holding Space down rings the plait once" {
+  tab = open_tab("/")
+  tab.focus(lanes)
+  tab.key_down("space")
+  for _ in 0..11 {
+    wait(50ms)
+    tab.key_repeat("space")
+  }
+
+  tab.key_up("space")
+  expect heard() == "123" and tab.is_visible("Stop")
+}
+
 test "a change to the plait stops the ringing" {
   tab = open_tab("/")
   tab.click("Ring it")
