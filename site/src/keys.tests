@@ -52,6 +52,21 @@ test "Space rings from the sheet, and the arrows leave the line alone from anywh
   expect rows(tab) != before
 }
 
+test "a held key goes on only if it steps through rows, weaves or history" {
+  tab = open_tab("/")
+  press_all(tab, "3 down down down down down down down down ctrl+z ctrl+z ctrl+z")
+  commands = on_sheet + anywhere + bell_keys
+  command = commands[each(0..commands.size)]
+  chord = command.keys.replace("mod", "ctrl")
+  keys = chord.split('+').list()
+  for key in keys { tab.key_down(key) }
+
+  before = tab.screen()
+  tab.key_repeat(keys[keys.size - 1])
+  goes_on = command.id is :step(_) | :take_back | :weave_again | :go_back | :go_forward
+  expect (tab.screen() != before) == goes_on
+}
+
 test "Escape or Undo in the middle of a stroke drops it" {
   tab = open_tab("/")
   before = knotted_path(tab, 2)
