@@ -45,15 +45,16 @@ pub fn press_on_sheet(event: KeyEvent) {
 
   // Otherwise the Space that starts the bells would go on to stop the window from following them.
   event.stop_propagation()
-  obey(request)
+  obey(request, event)
 }
 
 pub fn press_anywhere(event: KeyEvent) {
   ringing.stop_following()
-  if @listener.press(event, anywhere + bell_keys) is some(request) { obey(request) }
+  if @listener.press(event, anywhere + bell_keys) is some(request) { obey(request, event) }
 }
 
-fn obey(request: Request) {
+fn obey(request: Request, event: KeyEvent) {
+  if event.repeat and request is :ring { return }
   match request {
     :step(sideways) => redraw(studio.current.stepped(sideways))
     :take_back => redraw(studio.current.shortened())
