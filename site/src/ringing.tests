@@ -212,6 +212,13 @@ test "a tap on a bell sounds just that bell" {
   expect heard() == "5"
 }
 
+test "H sounds the drawn bell by itself" {
+  tab = open_tab("/")
+  tab.press("h")
+  wait(2s)
+  expect heard() == "2"
+}
+
 test "a tap on a bell adds no blow to a plait that's being rung, and doesn't stop it" {
   tab = open_tab("/")
   tab.click("Ring it")
