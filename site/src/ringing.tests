@@ -219,6 +219,17 @@ test "H sounds the drawn bell by itself" {
   expect heard() == "2"
 }
 
+test "the keys can sound any bell just as a tap does, once however long they're held" {
+  tab = open_tab("/")
+  bell = each(1..=6)
+  if bell % 2 == 0 { tab.click("Handbells") }
+  draw(tab, [(bell, 0)])
+  tab.press("{bell}")
+  tab.key_down("h")
+  tab.key_repeat("h")
+  expect strikes() is [tapped, pressed] and tapped == pressed
+}
+
 test "a tap on a bell adds no blow to a plait that's being rung, and doesn't stop it" {
   tab = open_tab("/")
   tab.click("Ring it")
