@@ -3,7 +3,7 @@
 Draw the path of one bell through six. The page weaves the other five around it, and rings the result on bells that it synthesizes.
 
 - **Drag down from a bell** to start its line. Draw over the line to reshape it, and drag its end to make it longer or shorter.
-- **Or use the keys:** 1 to 6 start a line, the arrows draw it, and Space rings it.
+- **Or use the keys:** 1 to 6 start a line, the arrows draw it, and Space rings it. H sounds its bell alone.
 - **Choose how the others move,** or ask for another weave. Pick tower bells or handbells, and a pace.
 - **Copy the link** to share a plait. The address holds the line and its weave, so a reload keeps them too.
 

@@ -10,6 +10,7 @@ pub type Request =
   | take_back
   | start_line(Bell)
   | ring
+  | toll
   | weave_again
   | go_back
   | go_forward
@@ -26,6 +27,7 @@ pub const on_sheet: List<Command<Request>> = [
 ]
 
 pub const anywhere: List<Command<Request>> = [
+  Command { id: :toll, label: "Hear your bell", keys: "h" },
   Command { id: :weave_again, label: "Weave again", keys: "w" },
   Command { id: :go_back, label: "Undo", keys: "mod+z" },
   Command { id: :go_forward, label: "Redo", keys: "mod+shift+z" },
@@ -54,12 +56,13 @@ pub fn press_anywhere(event: KeyEvent) {
 }
 
 fn obey(request: Request, event: KeyEvent) {
-  if event.repeat and request is :ring { return }
+  if event.repeat and request is :ring | :toll { return }
   match request {
     :step(sideways) => redraw(studio.current.stepped(sideways))
     :take_back => redraw(studio.current.shortened())
     :start_line(bell) => redraw([bell - 1])
     :ring => ringing.start_or_stop()
+    :toll => if studio.bell is some(bell) { ringing.toll(bell) }
     :weave_again => studio.weave_again()
     :go_back => studio.go_back()
     :go_forward => studio.go_forward()
