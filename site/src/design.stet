@@ -1,5 +1,5 @@
 // A design is everything that someone chooses. The plait follows from it, and is always the same.
-import ./line { is_legal_step, snap }
+import ./line { snap }
 import ./plait { Plait }
 import ./row { Bell, Place, bell_count }
 import ./search { Options }
@@ -56,9 +56,10 @@ pub fn Design.plait(self) -> Plait {
 pub fn Design.stepped(self, sideways: Int) -> Drawing {
   claim result.size == min(@drawing.size + 1, 61) and result[..@drawing.size] == @drawing
 
-  // An arrow key never draws a row that has to be snapped.
+  // An arrow key steps the way that it points, from where the line is seen to end.
   claim if 0 < @drawing.size < 61 and -1 <= sideways <= 1 {
-    is_legal_step(snap(@drawing).places[@drawing.size - 1], result[@drawing.size])
+    from = snap(@drawing).places[@drawing.size - 1]
+    result[@drawing.size] == if 0 <= from + sideways <= 5 { from + sideways } else { from }
   }
 
   if @drawing.size == max_drawn_rows { return @drawing }
@@ -108,6 +109,14 @@ expect welcome.bell() == 2 and welcome.line() == welcome.drawing
 expect welcome.plait().comes_round() and welcome.plait().repeat_count() == 0
 expect welcome.plait().rows.size == welcome.drawing.size
 expect Design { drawing: [0] }.rewoven() is none
+
+test "an arrow key's row needs no snapping, and moves none of the line above it" (
+  drawing: Drawing,
+) {
+  before = Design { drawing }
+  after = Design { drawing: before.stepped(each(-1, 0, 1)) }
+  expect after.line()[..drawing.size] == before.line() and after.slips() == before.slips()
+}
 
 test "weaving again passes over a variation that would add a repeat" {
   design = Design { drawing: List.filled(25, 1), options: Options { variation: 1 } }

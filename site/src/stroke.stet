@@ -41,9 +41,17 @@ pub fn Stroke.new(start: Point) -> Stroke { Stroke { points: [start] } }
 
 pub fn Stroke.move_to(edit self, point: Point) { @points.push(point) }
 
-pub fn Stroke.start(self) -> Point { @points[0] }
+pub fn Stroke.start(self) -> Point {
+  claim identical(some(result), @points.first())
 
-pub fn Stroke.tip(self) -> Point { @points[@points.size - 1] }
+  @points[0]
+}
+
+pub fn Stroke.tip(self) -> Point {
+  claim identical(some(result), @points.last())
+
+  @points[@points.size - 1]
+}
 
 // Whether the pen was ever in this row, or on both sides of it.
 spec fn Stroke.passes(self, row: Int) -> Bool {
