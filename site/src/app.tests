@@ -40,7 +40,7 @@ test "whatever is drawn, the figures keep the rules, and their notes are true" (
   }
 
   path = drawn_path(tab, drawn[0])
-  expect path == written_path(tab, drawn[0])
+  for bell in 1..=6 { expect drawn_path(tab, bell) == written_path(tab, bell) }
   for i in 1..drawn.size {
     expect (path[i] == drawn[i]) == ((drawn[i] - path[i - 1]).abs() <= 1)
   }
@@ -61,7 +61,22 @@ test "whatever is drawn, the figures keep the rules, and their notes are true" (
   }
 
   expect tab.texts(css(".note")).filter(note => note != "") == notes
-  expect tab.count(css(".repeat")) == notes.count(note => note.starts_with("repeats"))
+  repeats = notes.count(note => note.starts_with("repeats"))
+  expect tab.count(css(".repeat")) == repeats
+
+  [on_finish, on_repeats, ..] = tab.texts(css(".verdict p")) else {
+    expect drawn.size == 1
+    return
+  }
+
+  expect on_finish.starts_with(
+    if notes.has("home") {
+      "It’s home in the starting order at row {shown.size}"
+    } else {
+      "It doesn’t"
+    }
+  )
+  expect on_repeats.starts_with(if repeats == 0 { "No order" } else { "{repeats} row" })
 }
 
 test "each row of figures is level with its knot, on any screen" {
