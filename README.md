@@ -15,6 +15,12 @@ It's written in Stet, whose pages are experimental. It has been tried only in Ch
     stet test --scripts    # also listens to the built page, which needs Python 3.10
     stet release           # writes the site to site/dist
 
+## Questions for the owner
+
+- **Should snapping move the fewest rows?** It keeps the higher row when it has to choose. So if row 10 of Plain Hunt is pulled to place 5, that knot stays and the three rows below it move. Moving the fewest would put the knot back, and would sometimes move rows above a leap while the pen is still drawing.
+- **Should a reshaping be able to take the line's end, or change its bell?** One that starts anywhere in the last row and goes up rubs rows out, even far from the end's circle. One that goes up into the first row can hand the line to another bell. Undo brings it back. The alternative is to allow these only from the circle and the bells.
+- **Should the search try longer?** `?plait=23434345-flowing-0-home` has a row too many until "Weave again" is pressed. That button tries the same six weaves each time until one is taken, so on `?plait=233223-flowing-0-home` it never finds the one that's as good. More tries would mend both, but make the page pause for longer on cramped lines.
+
 ## Where the brief was open
 
 - **What is "only where it breaks that rule"?** The bell follows the drawing from the top. A row is moved only if the bell has no time to get there from the last row that it kept, and then it goes as near as it can without losing the next. So one wide leap can move several rows while the bell catches up, and rows above the leap never move. A hollow dot shows where each moved row was drawn.
@@ -23,6 +29,9 @@ It's written in Stet, whose pages are experimental. It has been tried only in Ch
 - **Is the finish a repeat?** The starting order isn't marked in the last row, and is marked if it comes back anywhere else.
 - **Which matters more?** The search prefers fewer repeats to getting home, and then the fewest added rows. "Weave again" gives up none of the three.
 - A line has at most 61 rows. As in a tower, there's a beat's rest after every second row. Any change to the plait stops the ringing, and Undo doesn't start it again.
+- The window follows the bells until the next scroll, click or key.
+- If the sound falls behind, as when headphones are slow to wake, the beats shorten by a tenth until it catches up. A blow that would be over a second late is left out.
+- The address is written at a change, but at most every 350 ms. A damaged link stays there until the plait is changed or its link is copied.
 
 ## The rules, and how they're checked
 
@@ -41,22 +50,24 @@ These are **proved**, for every drawing, stroke and setting:
 | A stroke moves no drawn row that's above its highest point or below its lowest, each taken to the nearest row. | stroke.stet |
 | Only a stroke from a bell or from the line's last row can rub rows out, and the line then ends where the pen is lifted. | stroke.stet |
 | A line that's pulled down from a bell starts in that bell's place. A stroke that starts and ends at the bells leaves a line of two or more rows as it was. | stroke.stet |
-| An arrow key adds or removes one row at the end, if there's room, and leaves the rest. A row that it adds needs no snapping. | design.stet |
+| An arrow key adds or removes one drawn row at the end, if there's room, and leaves the rest. A row that it adds is one step the way it points from the snapped line's end, or straight down at the edge. | design.stet |
 | The list of blows to ring is the plait's rows, in order. | score.stet |
+| A blow is booked at least nine tenths of its gap after the one before, and at most a second ahead, whatever the audio clock does. It's left out only if keeping time would put it further ahead than that. | speaker.stet |
 
 Where the proofs stop:
 
 - They're about the values that the page works out, and not about what it shows or sounds, or which handler calls what. They don't say that a call can't panic.
 - The search itself isn't proved. Its answer is **checked on every weave**: a change that would pull the bell off its line is replaced, and added rows that break their rule are left off. It's proved that added rows which keep the rule are kept. That the search finds a way home, and never needs correcting, is only tested.
-- The rules for strokes are about the rows as they were drawn. Snapping comes afterward, so a reshaping can still shift the snapped line below it.
+- The rules for strokes are about the rows as they were drawn. Snapping comes afterward, so a reshaping can still shift the snapped line below it, and any edit can shift rows above it that were already snapped.
 
 The rest is **only tested**:
 
 - **Which place a stroke gives each row that it crosses,** against a model on generated scribbles. Turning the pointer's position into a point on the sheet, and filling the gap below a line's end, have hand-picked cases.
 - **How good the search is.** With the switch on, it gets every line of up to seven rows home with no repeat, in as few rows as any weave could, in each texture's first weave. With it off, it matched a search of every weave on 120 short lines. It also brought 30 long lines home with no repeats. It's brief, though. On a very cramped line it can leave a repeat that another weave would avoid, and on a longer line it can add a row too many, as it does on one of the 22,326 first weaves of eight rows. "Weave again" may then do better.
-- **That the page matches the plait.** The figures, the drawn bell's strand, the red marks and the "added" labels are read back for generated drawings. The other strands and the verdict have hand-picked cases.
+- **That the page matches the plait.** The figures, the strands, the red marks, the "added" labels and the verdict on repeats and getting home are read back for generated drawings.
 - **That the strikes sent to the speaker are the plait's,** in order and in time, and that a change stops them, under generated runs of button and key presses.
-- **That the real speaker sounds them.** site/test/listen.py records one plait from the built page's audio graph in Chromium, in both voices. It checks by pitch that each beat has the right bell and each rest has none, that the drawn bell is louder, and that nothing clips. It renders to memory on a stand-in clock, so it doesn't try a sound card, or a browser's rules about when a page may start to play.
+- **That the real speaker sounds them.** site/test/listen.py records one plait from the built page's audio graph in Chromium, in both voices. It checks by pitch that each beat has the right bell and each rest has none, that the drawn bell is louder, and that nothing clips. It also checks that no bells clash when the sound is slow to start. It renders to memory on a stand-in clock, so it doesn't try a sound card, or a browser's rules about when a page may start to play.
+- **That the address keeps up,** under generated timings of keys, and that a row which an arrow adds is never snapped.
 - The bells' pitches and fading, the keyboard, touch, Undo and links.
 
 Nobody has judged the tone by ear.
