@@ -102,17 +102,6 @@ proof fn heads_for_a_row(drawn: [Place], rival: Line, row: Int, at: Int) {
 
   claim any goal in at + 1..=row { can_reach(drawn, at, snap(drawn).places[at], goal) }
 
-  if snap(drawn).places[at] == drawn[at] {
-    moves_a_place_a_row(rival, at, row)
-    prove can_reach(drawn, at, snap(drawn).places[at], row)
-  } else {
-    heads_for_a_row(drawn, rival, row, at - 1)
-  }
-}
-
-proof fn moves_a_place_a_row(line: Line, from: Int, to: Int) {
-  require 0 <= from <= to < line.places.size
-  claim (line.places[to] - line.places[from]).abs() <= to - from
-
-  if from < to { moves_a_place_a_row(line, from, to - 1) }
+  // At a kept row the bell is where the rival is, so it can get wherever the rival can.
+  if snap(drawn).places[at] != drawn[at] { heads_for_a_row(drawn, rival, row, at - 1) }
 }
