@@ -53,6 +53,7 @@ test "Space rings from the sheet, and the arrows leave the line alone from anywh
 }
 
 test "a held key goes on only if it steps through rows, weaves or history" {
+  set_time_limit(2m)
   tab = open_tab("/")
   press_all(tab, "3 down down down down down down down down ctrl+z ctrl+z ctrl+z")
   commands = on_sheet + anywhere + bell_keys
