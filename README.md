@@ -5,6 +5,7 @@ Draw the path of one bell through six. The page weaves the other five around it,
 - **Drag down from a bell** to start its line. Draw over the line to reshape it, and drag its end to make it longer or shorter.
 - **Or use the keys:** 1 to 6 start a line, the arrows draw it, and Space rings it. H sounds its bell alone.
 - **Choose how the others move,** or ask for another weave. Pick tower bells or handbells, and a pace.
+- **Repeat the line as a method,** with the bells swapping roles until they come home.
 - **Copy the link** to share a plait. The address holds the line and its weave, so a reload keeps them too.
 
 It's written in Stet, whose pages are experimental. It has been tried only in Chromium.
@@ -15,11 +16,17 @@ It's written in Stet, whose pages are experimental. It has been tried only in Ch
     stet test --scripts    # also listens to the built page, which needs Python 3.10
     stet release           # writes the site to site/dist
 
-## Questions for the owner
+## Methods
 
-- **Should snapping move the fewest rows?** It keeps the higher row when it has to choose. So if row 10 of Plain Hunt is pulled to place 5, that knot stays and the three rows below it move. Moving the fewest would put the knot back, and would sometimes move rows above a leap while the pen is still drawing.
-- **Should a reshaping be able to take the line's end, or change its bell?** One that starts anywhere in the last row and goes up rubs rows out, even far from the end's circle. One that goes up into the first row can hand the line to another bell. Undo brings it back. The alternative is to allow these only from the circle and the bells.
-- **Should the search try longer?** `?plait=23434345-flowing-0-home` has a row too many until "Weave again" is pressed. That button tries the same six weaves each time until one is taken, so on `?plait=233223-flowing-0-home` it never finds the one that's as good. More tries would mend both, but make the page pause for longer on cramped lines.
+With "Repeat as a method" on:
+
+- **The drawn rows are one lead.** Every lead makes exactly its changes, and the course stops at the first lead that ends in 1 2 3 4 5 6. That takes at most six leads, or 361 rows. The starting order inside a lead is a repeat. A line of fewer than two rows has nothing to repeat.
+- **No rows are added.** "Add rows to get home" is disabled, and keeps its setting.
+- **The search judges the whole course:** fewest repeats, then most leads, then the texture. It finds the best for a line of up to five rows, and may miss it for a longer one. "Weave again" never gives more repeats or fewer leads.
+- **The whole course is shown and rung.** Each lead's end is ruled off and numbered, and repeats are marked across leads. The verdict gives the number of leads and the lead's place notation. On a phone, it and the switch come before the course.
+- **Only the first lead is drawn on.** Once the line has two rows, a stroke that starts below its last row changes nothing, and a finger there scrolls.
+- **"Plain Bob" is the real method.** It turns the switch on and sets its own changes. Changing the line, the texture or the switch, or a successful "Weave again", hands the weave back to the search.
+- **Links, reloads, Undo and Redo** keep the switch and the rows. A link whose lead doesn't fit its line is damaged. Links from before there were methods open the same rows, with the switch off.
 
 ## Where the brief was open
 
