@@ -1,0 +1,28 @@
+import random
+
+// A link holds no rows, so a change to snapping or to a search could change what it opens. This
+// boils down the rows of 300 links, whose drawings wander, linger and leap.
+fn fingerprint(suffix: Str) -> Int {
+  var dice = random.new(1), total = 0
+  for number in 0..300 {
+    var places = "", place = 1 + dice.below(6)
+    for _ in 0..number % 62 {
+      places.add("{place}")
+      if dice.below(1 + number % 4) == 0 { place = (place + dice.below(5) - 2).clamp(1, 6) }
+    }
+
+    ending = if dice.below(2) == 0 { "home" } else { "open" }
+    code = "{places}-{Texture.all[number % 3].name}-{number % 5}-{ending}{suffix}"
+    design = read(code) else panic("a good link was refused")
+    for row in design.plait().rows {
+      for bell in row.bells { total = (total * 7 + bell) % 1_000_000_007 }
+    }
+  }
+
+  total
+}
+
+test "links from before there were methods open the rows that they did then" {
+  set_time_limit(2m)
+  expect fingerprint("") == 650_878_103
+}
