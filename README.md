@@ -58,6 +58,7 @@ These are **proved**, for every drawing, stroke and setting:
 | Only a stroke from a bell or from the line's last row can rub rows out, and the line then ends where the pen is lifted. | stroke.stet |
 | A line that's pulled down from a bell starts in that bell's place. A stroke that starts and ends at the bells leaves a line of two or more rows as it was. | stroke.stet |
 | An arrow key adds or removes one drawn row at the end, if there's room, and leaves the rest. A row that it adds is one step the way it points from the snapped line's end, or straight down at the edge. | design.stet |
+| A row that an arrow key adds is never snapped, and the snapped line above it doesn't move. | line.stet, design.stet |
 | The list of blows to ring is the plait's rows, in order. | score.stet |
 | A blow is booked at least nine tenths of its gap after the one before, and at most a second ahead, whatever the audio clock does. It's left out only if keeping time would put it further ahead than that. | speaker.stet |
 
@@ -74,7 +75,7 @@ The rest is **only tested**:
 - **That the page matches the plait.** The figures, the strands, the red marks, the "added" labels and the verdict on repeats and getting home are read back for generated drawings.
 - **That the strikes sent to the speaker are the plait's,** in order and in time, and that a change stops them, under generated runs of button and key presses.
 - **That the real speaker sounds them.** site/test/listen.py records one plait from the built page's audio graph in Chromium, in both voices. It checks by pitch that each beat has the right bell and each rest has none, that the drawn bell is louder, and that nothing clips. It also checks that no bells clash when the sound is slow to start. It renders to memory on a stand-in clock, so it doesn't try a sound card, or a browser's rules about when a page may start to play.
-- **That the address keeps up,** under generated timings of keys, and that a row which an arrow adds is never snapped.
+- **That the address keeps up,** under generated timings of keys.
 - The bells' pitches and fading, the keyboard, touch, Undo and links.
 
 Nobody has judged the tone by ear.

@@ -1,5 +1,5 @@
 // A design is everything that someone chooses. The plait follows from it, and is always the same.
-import ./line { snap }
+import ./line { snap, snapping_keeps_a_step }
 import ./plait { Plait }
 import ./row { Bell, Place, bell_count }
 import ./search { Options }
@@ -65,6 +65,19 @@ pub fn Design.stepped(self, sideways: Int) -> Drawing {
   if @drawing.size == max_drawn_rows { return @drawing }
   end = @line().last() else return [0]
   @drawing + [(end + sideways).clamp(0, bell_count - 1)]
+}
+
+// The row that an arrow key adds is never snapped, and the line above it stays where it was.
+pub proof fn an_arrow_is_never_snapped(design: Design, sideways: Int) {
+  require design.drawing.size < 61 and -1 <= sideways <= 1
+
+  spec after = design.stepped(sideways)
+  claim snap(after).places[design.drawing.size] == after[design.drawing.size]
+  claim every row, place in design.line() { snap(after).places[row] == place }
+
+  if not design.drawing.is_empty() {
+    snapping_keeps_a_step(design.drawing, after, design.drawing.size)
+  }
 }
 
 pub fn Design.shortened(self) -> Drawing {

@@ -26,6 +26,9 @@ pub fn snap(drawn: [Place]) -> Line {
   require drawn.size >= 1
   claim result.places.size == drawn.size and result.places[0] == drawn[0]
   claim every i in 1..drawn.size { follows(drawn, i, result.places[i - 1], result.places[i]) }
+  claim every i in 1..drawn.size {
+    result.places[i] == next_place(drawn, i, result.places[i - 1])
+  }
 
   var places: List<Place> = [drawn[0]]
   for i in 1..drawn.size { places.push(next_place(drawn, i, places[i - 1])) }
@@ -59,14 +62,24 @@ fn next_place(drawn: [Place], row: Int, above: Place) -> Place {
   claim is_legal_step(above, result) and follows(drawn, row, above, result)
 
   nearest = drawn[row].clamp(above - 1, above + 1)
-  for goal in row..drawn.size {
-    steps_left = goal - row
-    if (drawn[goal] - above).abs() <= steps_left + 1 {
-      return nearest.clamp(drawn[goal] - steps_left, drawn[goal] + steps_left)
-    }
+  goal = first_in_reach(drawn, row, above) else return nearest
+  steps_left = goal - row
+  nearest.clamp(drawn[goal] - steps_left, drawn[goal] + steps_left)
+}
+
+// The first row, from this one on, that the bell can get to in time.
+fn first_in_reach(drawn: [Place], row: Int, above: Place) -> Int? {
+  require 1 <= row < drawn.size
+  claim every goal in row..(result else drawn.size) { not can_reach(drawn, row - 1, above, goal) }
+  claim if result is some(goal) {
+    row <= goal < drawn.size and can_reach(drawn, row - 1, above, goal)
   }
 
-  nearest
+  for goal in row..drawn.size {
+    if (drawn[goal] - above).abs() <= goal - row + 1 { return goal }
+  }
+
+  none
 }
 
 // Nobody loses a legal drawing, or any of the legal part before their first slip.
@@ -104,4 +117,36 @@ proof fn heads_for_a_row(drawn: [Place], rival: Line, row: Int, at: Int) {
 
   // At a kept row the bell is where the rival is, so it can get wherever the rival can.
   if snap(drawn).places[at] != drawn[at] { heads_for_a_row(drawn, rival, row, at - 1) }
+}
+
+// A new last row that's a legal step from the snapped line's end is kept, and moves nothing above
+// it. This says so of the rows down to `last`.
+pub proof fn snapping_keeps_a_step(drawn: [Place], longer: [Place], last: Int) {
+  require drawn.size >= 1 and 0 <= last <= drawn.size
+  require longer.size == drawn.size + 1 and longer[..drawn.size] == drawn
+  require is_legal_step(snap(drawn).places[drawn.size - 1], longer[drawn.size])
+  claim every i in 0..=last {
+    snap(longer).places[i] == if i < drawn.size { snap(drawn).places[i] } else { longer[i] }
+  }
+
+  if last > 0 { snapping_keeps_a_step(drawn, longer, last - 1) }
+  if 0 < last < drawn.size {
+    goes_a_place_a_row(snap(drawn), last, drawn.size - 1)
+    needs_no_detour(drawn, longer, last, snap(drawn).places[last - 1])
+  }
+}
+
+proof fn goes_a_place_a_row(line: Line, from: Int, to: Int) {
+  require 0 <= from <= to < line.places.size
+  claim (line.places[to] - line.places[from]).abs() <= to - from
+
+  if from < to { goes_a_place_a_row(line, from, to - 1) }
+}
+
+// A step that has the new last row in reach anyway doesn't change for its sake.
+proof fn needs_no_detour(drawn: [Place], longer: [Place], row: Int, above: Place) {
+  require 1 <= row < drawn.size
+  require longer.size == drawn.size + 1 and longer[..drawn.size] == drawn
+  require can_reach(longer, row, next_place(drawn, row, above), drawn.size)
+  claim next_place(longer, row, above) == next_place(drawn, row, above)
 }
