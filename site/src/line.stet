@@ -1,5 +1,5 @@
 // A line is the path of one bell, and snapping turns any drawing into one.
-import ./row { Bell, Place }
+import ./row { Bell, Change, Place }
 
 pub fn is_legal_step(from: Place, to: Place) -> Bool {
   claim result == (to == from or to == from - 1 or to == from + 1)
@@ -14,6 +14,20 @@ pub type Line { pub readonly places: List<Place> }
 
 // The first row is always rounds, so where a line starts decides whose line it is.
 pub fn Line.bell(self) -> Bell { @places[0] + 1 }
+
+// Whether a lead has one change for each step of the line, which takes the bell along that step.
+pub fn Line.fits(self, lead: [Change]) -> Bool {
+  claim result
+    == (lead.size == @places.size - 1
+      and every i, change in lead { change.moves(@places[i]) == @places[i + 1] })
+
+  if lead.size != @places.size - 1 { return false }
+  for i, change in lead {
+    if change.moves(@places[i]) != @places[i + 1] { return false }
+  }
+
+  true
+}
 
 // Whether a bell that's in `place` in one row has time to get to where a later row was drawn.
 spec fn can_reach(drawn: [Place], row: Int, place: Int, later: Int) -> Bool {

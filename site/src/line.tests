@@ -13,6 +13,11 @@ expect snap([4, 3, 5, 1, 0, 0]).places == [4, 3, 2, 1, 0, 0]
 // After a leap, the bell catches up as soon as it can.
 expect snap([5, 1, 1, 1, 1, 2]).places == [5, 4, 3, 2, 1, 2]
 
+// A lead doesn't fit if it's too short or too long, or if it takes the bell elsewhere.
+expect snap([0, 1, 2]).fits([:all_cross, :hold_16])
+expect not snap([0, 1, 2]).fits([:all_cross]) and not snap([0, 1]).fits([:all_cross, :hold_16])
+expect not snap([0, 1, 2]).fits([:all_cross, :hold_12])
+
 test "snapping a second time changes nothing" (first: Place, rest: List<Place>) {
   line = snap([first] + rest)
   expect snap(line.places) == line

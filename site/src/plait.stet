@@ -38,6 +38,30 @@ fn steer(change: Change, from: Place, to: Place) -> Change {
   Change.all.first_where(other => other.moves(from) == to) else panic("every step has a change")
 }
 
+// The course that has this plait as its first lead. The same changes are made again from each
+// lead's end, until one of those is rounds.
+pub fn Plait.repeated(self) -> Plait {
+  lead = @changes()
+  var rows = @rows
+  while rows[rows.size - 1] != rounds {
+    for change in lead { rows.push(rows[rows.size - 1].after(change)) }
+  }
+
+  Plait { rows }
+}
+
+// The change that leads from each row to the next.
+pub fn Plait.changes(self) -> List<Change> {
+  var found = List<Change>()
+  for i in 1..@rows.size {
+    change = Change.all.first_where(other => @rows[i - 1].after(other) == @rows[i])
+      else panic("every row of a plait comes from a change")
+    found.push(change)
+  }
+
+  found
+}
+
 // The bell's place in each row.
 pub fn Plait.path_of(self, bell: Bell) -> List<Place> {
   claim result.size == @rows.size

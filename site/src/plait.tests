@@ -28,3 +28,28 @@ test "a last row that isn't rounds can be a repeat" {
 test "a single row hasn't come round, since it never left" {
   expect not Plait.along(snap([2]), []).comes_round()
 }
+
+test "a lead is rung again from the row that it reached, until it ends in rounds" {
+  course = Plait.along(snap([0, 1, 1]), [:hold_3456, :hold_1234]).repeated()
+  expect figures(course) == ["123456", "213456", "213465", "123465", "123456"]
+  expect course.changes() == [:hold_3456, :hold_1234, :hold_3456, :hold_1234]
+}
+
+test "rounds inside a lead are a repeat, and don't finish the course" {
+  course = Plait.along(snap([0, 1, 0, 0]), [:all_cross, :all_cross, :hold_16]).repeated()
+  expect figures(course) == ["123456", "214365", "123456", "132546", "315264", "132546", "123456"]
+  expect course.first_heard(2) == 0 and course.first_heard(5) == 3 and course.repeat_count() == 2
+}
+
+test "a single row, or a lead that gets home by itself, isn't repeated" {
+  lead = Plait.along(snap([0]), List.filled(each(0, 2), Change.all_cross))
+  expect lead.repeated() == lead
+}
+
+test "any lead is home within six leads, which all make its changes" (lead: List<Change>) {
+  course = Plait.along(snap([0]), lead).repeated()
+  expect course.rows.size <= 6 * lead.size + 1 and course.rows.last() == rounds
+  if lead.is_empty() { return }
+  for changes in course.changes().chunks(lead.size) { expect changes == lead }
+  for i in lead.size..course.rows.size - 1 by lead.size { expect course.rows[i] != rounds }
+}

@@ -33,6 +33,16 @@ pub fn Change.moves(self, place: Place) -> Place {
   @partners[place]
 }
 
+// The change in place notation: the places that hold still, counted from 1, or "x" if none does.
+pub fn Change.notation(self) -> Text {
+  var held = ""
+  for place in 0..bell_count {
+    if @moves(place) == place { held.add("{place + 1}") }
+  }
+
+  if held.is_empty() { "x" } else { held }
+}
+
 pub type Row { pub readonly bells: [Bell; 6] }
   // Every row has each bell exactly once.
   claim every bell in 1..=bell_count {

@@ -9,6 +9,9 @@ test "a change is named for the places that hold still" (change: Change) {
   expect change.name == if held.is_empty() { "all_cross" } else { name }
 }
 
+expect Change.all.map(change => change.notation()).join(" ")
+  == "x 12 14 16 34 36 56 1234 1236 1256 1456 3456"
+
 test "the table has every way of swapping neighbors" {
   reached = Change.all.map(change => rounds.after(change).figures())
 
