@@ -119,9 +119,7 @@ fn Search.new(options: Options, attempt_number: Int) -> Search {
   start = Step { order: rounds_order, change: :hold_16, parent: 0, repeats: 0, cost: 0 }
   Search {
     layers: [[start]],
-    awkwardness: Change.all.map(
-      previous => Change.all.map(next => options.texture.awkwardness(previous, next))
-    ),
+    awkwardness: options.texture.awkwardness_table(),
     whim: (if options.variation == 0 { 0 } else { 14 }) + 8 * attempt_number,
     dice: random.stream(options.variation, attempt_number),
   }

@@ -39,6 +39,11 @@ pub fn Texture.awkwardness(self, previous: Change, next: Change) -> Int {
   total
 }
 
+// The same for every pair, by the number of the previous change and then of the next.
+pub fn Texture.awkwardness_table(self) -> List<List<Int>> {
+  Change.all.map(previous => Change.all.map(next => @awkwardness(previous, next)))
+}
+
 // Four bells run on, and the two at the ends stop.
 expect Texture.flowing.awkwardness(:all_cross, :hold_16) == 4
 

@@ -1,0 +1,102 @@
+import ./line { snap }
+import ./plait { Plait }
+import ./row { Place, Row, rounds }
+import ./texture { Texture }
+
+fn line_of(digits: Str) -> Line { snap(digits.bytes.map(digit => Place(Int(digit) - '1'))) }
+
+// The numbers of leads, rows and repeats in the course that the search finds.
+fn outcome(digits: Str, options: Options) -> (Int, Int, Int) {
+  line = line_of(digits)
+  course = Plait.along(line, propose_lead(line, options)).repeated()
+  ((course.rows.size - 1) / (digits.size - 1), course.rows.size, course.repeat_count())
+}
+
+test "known lines give their best courses, in every texture and variation" {
+  options = Options { texture: Texture.all[each(0..3)], variation: u16(each(0..4)) }
+  expect outcome("12", options) == (2, 3, 0)
+  expect outcome("121", options) == (4, 9, 0)
+  expect outcome("123", options) == (6, 13, 0)
+  expect outcome("33333", options) == (3, 13, 0)
+  expect outcome("2323", options) == (2, 7, 2)
+  expect outcome("1166", options) == (6, 19, 0)
+  expect outcome("1234566543211", options) == (6, 73, 0)
+  expect outcome("1212343456566565434321211", options) == (6, 145, 0)
+}
+
+// The slow model's judgment, which rings the whole course.
+fn flaws_of(lead: [Change], texture: Texture) -> Flaws {
+  var rung = List<Change>(), heard = List<Row>(), row = rounds, repeats = 0, cost = 0
+  while rung.is_empty() or row != rounds {
+    for change in lead {
+      if heard.has(row) { repeats += 1 }
+      if rung.last() is some(previous) { cost += texture.awkwardness(previous, change) }
+      heard.push(row)
+      rung.push(change)
+      row = row.after(change)
+    }
+  }
+
+  Flaws { repeats, leads_short_of_six: 6 - rung.size / lead.size, cost }
+}
+
+fn every_lead(places: [Place]) -> List<List<Change>> {
+  if places.size == 1 { return [[]] }
+  rests = every_lead(places[1..])
+  var leads = List<List<Change>>()
+  for change in Change.all {
+    if change.moves(places[0]) != places[1] { continue }
+    for rest in rests { leads.push([change] + rest) }
+  }
+
+  leads
+}
+
+test "every line of up to five rows gets the best of all its leads" {
+  set_time_limit(2m)
+  (row_count, texture) = (each(2..=5), Texture.all[each(0..3)])
+  for number in 0..6.pow(row_count) {
+    places = List.filled_by(Size(row_count), row => Place(number / 6.pow(row) % 6))
+    line = snap(places)
+    if line.places != places { continue }
+    best = every_lead(places).map(lead => flaws_of(lead, texture)).min() else panic("no lead")
+    expect flaws_of(propose_lead(line, Options { texture }), texture) == best
+
+    // Another variation may stray from the texture, but gives up nothing else.
+    varied = propose_lead(line, Options { texture, variation: u16(number + 1) })
+    expect Flaws { ..flaws_of(varied, texture), cost: best.cost } == best
+  }
+}
+
+type Places = List<Place> where 2 <= it.size <= 61
+
+// A bad proposal is mended without a word, so this is what would notice a slip in the search.
+test "the search proposes a lead that fits, and judges its course truly" (
+  places: Places,
+  texture: Texture,
+) {
+  set_time_limit(2m)
+  line = snap(places)
+  proposal = best_proposal(line, Options { texture })
+  expect line.fits(proposal.lead) and proposal.flaws == flaws_of(proposal.lead, texture)
+}
+
+// The search is brief, so it may miss the best. A far longer one gives 29 of these six leads.
+test "long wandering lines get no repeat, and most get six leads" {
+  set_time_limit(2m)
+  var full_count = 0
+  for seed in 0..30 {
+    var dice = random.new(seed), digits = "", place = 1 + seed % 6
+    for _ in 0..61 {
+      digits.add("{place}")
+      place = (place + dice.below(3) - 1).clamp(1, 6)
+    }
+
+    options = Options { texture: Texture.all[seed % 3], variation: u16(seed) }
+    (leads, _, repeats) = outcome(digits, options)
+    expect repeats == 0
+    if leads == 6 { full_count += 1 }
+  }
+
+  expect full_count >= 26
+}
