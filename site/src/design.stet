@@ -1,11 +1,41 @@
 // A design is everything that someone chooses. The plait follows from it, and is always the same.
 import ./line { snap, snapping_keeps_a_step }
+import ./method
 import ./plait { Plait }
-import ./row { Bell, Place, bell_count }
+import ./row { Bell, Change, Place, bell_count }
 import ./search { Options }
 import ./stroke { Drawing, max_drawn_rows }
 
-pub data Design { drawing: Drawing = [], options: Options = Options {} }
+// The line is rung once, or repeated as a method. A method's lead is searched for or given.
+pub type Form = once | searched_lead | given_lead(List<Change>)
+
+pub fn Form.suits(self, drawing: Drawing) -> Bool {
+  if self is :given_lead(lead) { drawing.size >= 2 and snap(drawing).fits(lead) } else { true }
+}
+
+pub data Design { drawing: Drawing = [], options: Options = Options {}, form: Form = :once }
+  where form.suits(drawing)
+
+pub fn Design.is_method(self) -> Bool { @form is not :once }
+
+// The number of changes in a lead, if the line is repeated and there's anything to repeat.
+pub fn Design.lead_length(self) -> Int? {
+  if @is_method() and @drawing.size >= 2 { @drawing.size - 1 } else { none }
+}
+
+// Any real change hands a given lead back to the search.
+pub fn Design.revised(self, drawing: Drawing, options: Options) -> Design {
+  claim result.drawing == drawing and result.options == options
+  claim result.is_method() == @is_method()
+  claim if drawing == @drawing and options == @options {
+    result == self
+  } else {
+    result.form is not :given_lead(_)
+  }
+
+  if drawing == @drawing and options == @options { return self }
+  Design { drawing, options, form: if @is_method() { :searched_lead } else { :once } }
+}
 
 // The bell whose line is drawn.
 pub fn Design.bell(self) -> Bell? {
@@ -42,13 +72,18 @@ pub fn Design.plait(self) -> Plait {
 
   // The added rows.
   spec added = result.rows.size - max(@drawing.size, 1)
-  claim 0 <= added <= 8
-  claim if not @options.brings_home { added == 0 }
+  claim if not @is_method() { 0 <= added <= 8 }
+  claim if not @is_method() and not @options.brings_home { added == 0 }
   claim if added > 0 {
     result.rows[result.rows.size - 1].bells == [1, 2, 3, 4, 5, 6]
   }
 
-  search.weave(if @drawing.is_empty() { snap([0]) } else { snap(@drawing) }, @options)
+  line = if @drawing.is_empty() { snap([0]) } else { snap(@drawing) }
+  match @form {
+    :once => search.weave(line, @options)
+    :searched_lead => Plait.along(line, method.propose_lead(line, @options)).repeated()
+    :given_lead(lead) => Plait.along(line, lead).repeated()
+  }
 }
 
 // The drawing with one more row, in which the bell has moved this far right, or as far as it can.
@@ -94,22 +129,33 @@ pub fn Design.rewoven(self) -> Design? {
     (before, after) = (@plait(), other.plait())
     other.drawing == @drawing
       and other.options == Options { ..@options, variation: other.options.variation }
+      and other.is_method() == @is_method()
       and after != before
       and after.repeat_count() <= before.repeat_count()
-      and if before.comes_round() { after.comes_round() and after.rows.size <= before.rows.size }
+      and if @is_method() {
+        after.rows.size >= before.rows.size
+      } else if before.comes_round() {
+        after.comes_round() and after.rows.size <= before.rows.size
+      }
   }
 
   plait = @plait()
-  var other = self
+  var variation = @options.variation
   for _ in 0..variations_to_try {
-    other.options.variation = other.options.variation +% 1
+    variation = variation +% 1
+    other = @revised(@drawing, Options { ..@options, variation })
     rival = other.plait()
-    is_as_good = rival.repeat_count() <= plait.repeat_count()
-      and (not plait.comes_round() or (rival.comes_round() and rival.rows.size <= plait.rows.size))
-    if rival != plait and is_as_good { return other }
+    if rival != plait and @is_as_good(rival, plait) { return other }
   }
 
   none
+}
+
+// A course is the better for having more leads, and any other plait for getting home sooner.
+fn Design.is_as_good(self, rival: Plait, plait: Plait) -> Bool {
+  if rival.repeat_count() > plait.repeat_count() { return false }
+  if @is_method() { return rival.rows.size >= plait.rows.size }
+  not plait.comes_round() or (rival.comes_round() and rival.rows.size <= plait.rows.size)
 }
 
 // What a visitor sees first.
@@ -142,4 +188,27 @@ test "weaving again passes over a variation that would add a row" {
   expect design.plait().rows.size == 11
   expect Design { ..design, options: Options { variation: 6 } }.plait().rows.size == 12
   expect design.rewoven()?.plait().rows.size == 11
+}
+
+test "a method of fewer than two rows has nothing to repeat" {
+  design = Design { drawing: List.filled(each(0, 1), 3), form: :searched_lead }
+  expect design.plait().rows.size == 1 and design.lead_length() is none
+  expect design.rewoven() is none
+}
+
+test "weaving a method again gives up no lead, even where some variations would" {
+  set_time_limit(2m)
+  digits = "6555666666665566666666656665445666666665544434343444322344434"
+  drawing: Drawing = digits.bytes.map(digit => Place(Int(digit) - '1'))
+  designs = List.filled_by(8, number => Design {
+    drawing,
+    options: Options { variation: u16(number) },
+    form: :searched_lead,
+  })
+
+  sizes = designs.map(design => design.plait().rows.size)
+  expect sizes != sizes.sorted()
+  for i, design in designs {
+    if design.rewoven() is some(other) { expect other.plait().rows.size >= sizes[i] }
+  }
 }

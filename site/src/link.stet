@@ -1,6 +1,7 @@
-// A design as a short code for an address, such as "234565-calm-3-home".
-import ./design { Design }
-import ./row { Place }
+// A design as a short code for an address, such as "234565-calm-3-home". A method's code goes on
+// with "-method", and then with its lead if that was given, as in "123-calm-0-home-method-x.16".
+import ./design { Design, Form }
+import ./row { Change, Place }
 import ./search { Options }
 import ./stroke { Drawing }
 import ./texture { Texture }
@@ -8,11 +9,17 @@ import ./texture { Texture }
 pub fn write(design: Design) -> Text {
   Options { texture, variation, brings_home } = design.options
   places = design.drawing.map(place => "{place + 1}").join("")
-  "{places}-{texture.name}-{variation}-{if brings_home { "home" } else { "open" }}"
+  code = "{places}-{texture.name}-{variation}-{if brings_home { "home" } else { "open" }}"
+  match design.form {
+    :once => code
+    :searched_lead => "{code}-method"
+    :given_lead(lead) => "{code}-method-{lead.map(change => change.notation()).join(".")}"
+  }
 }
 
 pub fn read(code: Str) -> Design? {
-  [places, texture, variation, ending] = code.split('-').list() else return none
+  parts = code.split('-').list()
+  [places, texture, variation, ending, ..] = parts else return none
   if ending != "home" and ending != "open" { return none }
   options = Options {
     texture: try Texture.from_name(texture),
@@ -20,7 +27,24 @@ pub fn read(code: Str) -> Design? {
     brings_home: ending == "home",
   }
 
-  Design { drawing: try read_drawing(places), options }
+  drawing = try read_drawing(places)
+  match parts[4..] {
+    [] => Design { drawing, options }
+    ["method"] => Design { drawing, options, form: :searched_lead }
+    ["method", notation] => read_method(drawing, options, notation)
+    else => none
+  }
+}
+
+// Reads a lead in place notation, with dots between its changes. It has to fit the drawing's line.
+pub fn read_method(drawing: Drawing, options: Options, notation: Str) -> Design? {
+  var lead = List<Change>()
+  for word in notation.split('.') {
+    lead.push(try Change.all.first_where(change => change.notation() == word))
+  }
+
+  form = Form.given_lead(lead)
+  if form.suits(drawing) { Design { drawing, options, form } } else { none }
 }
 
 // Reads the bell's place in each row, counted from 1.

@@ -26,3 +26,19 @@ test "links from before there were methods open the rows that they did then" {
   set_time_limit(2m)
   expect fingerprint("") == 650_878_103
 }
+
+test "a link's lead is rung as it's given, and is written back the same" {
+  code = "1166-calm-2-open-method-12.x.16"
+  design = read(code) else panic("a lead that fits the snapped line was refused")
+  expect design.plait().changes()[..3] == [:hold_12, :all_cross, :hold_16] and write(design) == code
+}
+
+test "a link whose lead is misspelled, or doesn't fit its line, is damaged" {
+  expect read("123-calm-0-home-method-x.16") is not none
+  expect read(
+    "123-calm-0-home-method-" + each("", "x", "x.12", "x.16.x", "x.16.", "x.61", "x.16-x")
+  ) is none
+  expect read("11-calm-0-home-method-123456") is none
+  expect read(each("", "1") + "-calm-0-home-method-x") is none
+  expect read("123-calm-0-home-") is none and read("123-calm-0-home-x.16") is none
+}

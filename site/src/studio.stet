@@ -30,7 +30,7 @@ pub live bell = @draft.bell()
 pub live line = @draft.line()
 pub live ink: List<Point> = @pen?.stroke.points else []
 
-fn with_drawing(drawing: Drawing) -> Design { Design { ..@current, drawing } }
+fn with_drawing(drawing: Drawing) -> Design { @current.revised(drawing, @current.options) }
 
 // Makes one step that Undo can take back.
 fn change_to(design: Design) {
@@ -54,7 +54,7 @@ pub fn set_brings_home(brings_home: Bool) {
   set_options(Options { ..@current.options, brings_home })
 }
 
-fn set_options(options: Options) { change_to(Design { ..@current, options }) }
+fn set_options(options: Options) { change_to(@current.revised(@current.drawing, options)) }
 
 pub fn weave_again() {
   if @current.drawing.size <= 1 { return }
