@@ -106,6 +106,17 @@ h2 { margin: 0; font: 1.35rem var(--font-heading) }
 .verdict .good svg { color: var(--home) }
 .verdict .flawed svg { color: var(--alarm) }
 
+/* The desk sticks to the window, so a long verdict has to scroll inside it. */
+@media (width > 74rem) {
+  .method .desk {
+    top: 1rem;
+    max-height: calc(100dvh - 2rem);
+    margin: -0.5rem;
+    padding: 0.5rem;
+    overflow-y: auto;
+  }
+}
+
 @media (max-width: 74rem) {
   .page {
     grid-template: "desk loom" auto "settings loom" 1fr / minmax(18rem, 20rem) minmax(23rem, 32rem);
@@ -133,15 +144,19 @@ h2 { margin: 0; font: 1.35rem var(--font-heading) }
 
 @media (max-width: 47rem) {
   .page {
-    grid-template: "intro" "loom" "outcome" "settings" / minmax(0, 32rem);
+    grid-template: "intro" "switch" "loom" "outcome" "settings" / minmax(0, 32rem);
     gap: 1.25rem;
     padding: 0.75rem 0.5rem 6rem;
   }
 
+  /* A course can be ten screens long, so its verdict comes first. */
+  .page.method { grid-template-areas: "intro" "switch" "outcome" "loom" "settings" }
+
   .desk { display: contents }
   .intro { grid-area: intro }
+  .method-switch { grid-area: switch }
   .outcome { grid-area: outcome }
-  .intro, .outcome, .settings { padding-inline: 0.5rem }
+  .intro, .method-switch, .outcome, .settings { padding-inline: 0.5rem }
   h1 { margin-bottom: 0.5rem; font-size: 1.7rem }
   h1 em { display: inline }
 }
@@ -248,7 +263,10 @@ h2 { margin: 0; font: 1.35rem var(--font-heading) }
   font-variant-numeric: tabular-nums;
 }
 
+/* Each row is placed by its index, since rounded heights would add up over a long course. */
 .rows li {
+  position: absolute;
+  inset: calc(var(--index) * 27 * var(--unit)) 0 auto;
   display: grid;
   grid-template-columns: calc(28 * var(--unit)) 1fr calc(84 * var(--unit)) calc(66 * var(--unit));
   align-items: center;
@@ -260,7 +278,7 @@ h2 { margin: 0; font: 1.35rem var(--font-heading) }
 
 .row-number, .note { color: var(--faint); font-size: calc(11.5 * var(--unit)); white-space: nowrap }
 .row-number { text-align: end }
-.note { padding-left: calc(5 * var(--unit)) }
+.note { grid-area: 1 / 4; padding-left: calc(5 * var(--unit)) }
 
 .figures { grid-column: 3; display: flex; font-size: calc(15 * var(--unit)) }
 .figures span { flex: 1; color: var(--faint); text-align: center }
@@ -271,6 +289,17 @@ h2 { margin: 0; font: 1.35rem var(--font-heading) }
 .repeat .note { color: var(--alarm); font-style: normal }
 .finish { background: #8fe0b017 }
 .finish .note { color: var(--home); font-style: normal }
+
+/* A lead's end is ruled off, and its number goes under any note. */
+.rows li:has(.lead-end) { grid-template-rows: auto 1fr; border-bottom: 1px solid #f2b84b99 }
+.row-number, .figures { grid-row: 1 / -1 }
+
+.lead-end {
+  grid-area: 2 / 4;
+  padding-left: calc(5 * var(--unit));
+  color: var(--brass);
+  font-size: calc(11.5 * var(--unit));
+}
 
 /* Ringing */
 

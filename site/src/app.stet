@@ -1,19 +1,25 @@
 import site
 import widgets/toasts
 import ./controls {
-  EditButtons, Examples, RingButton, ShareButton, SoundSettings, Verdict, WeaveSettings,
+  EditButtons, Examples, MethodSwitch, RingButton, ShareButton, SoundSettings, Verdict,
+  WeaveSettings,
 }
 import ./help { HelpButton }
 import ./keys
 import ./loom { Loom }
 import ./speaker { Speaker, WebAudio }
+import ./studio
 
 const config = site.Config { base: "./" }
 
 with Speaker = WebAudio {}
 
 view Page() {
-  <main class="page dark" on.keydown={keys.press_anywhere(event)}>
+  <main
+    class="page dark"
+    class.method={studio.current.is_method()}
+    on.keydown={keys.press_anywhere(event)}
+  >
     <div class="desk">
       <header class="intro">
         <h1>"One Bell’s " <em>"Wandering Line"</em></h1>
@@ -22,6 +28,7 @@ view Page() {
         </p>
       </header>
       <div class="toolbar"><RingButton/><EditButtons/></div>
+      <div class="method-switch"><MethodSwitch/></div>
       <div class="outcome">
         <Verdict/>
         <div class="extras"><ShareButton/><HelpButton/></div>

@@ -1,5 +1,5 @@
-import test_tabs { css, open_tab }
-import ./helpers { drawn_path, rows, written_path }
+import test_tabs { css, open_tab, role }
+import ./helpers { drawn_path, longest_line, method_switch, rows, said, written_path }
 
 with test_tabs
 
@@ -77,6 +77,82 @@ test "whatever is drawn, the figures keep the rules, and their notes are true" (
     }
   )
   expect on_repeats.starts_with(if repeats == 0 { "No order" } else { "{repeats} row" })
+}
+
+// The place notation of the change between two rows, which also have to keep the one-place rule.
+fn change_between(above: Str, below: Str) -> Text {
+  var held = ""
+  for place, bell in above.bytes {
+    expect below.find(bell) is some(to) and (to - place).abs() <= 1
+    if below[place] == bell { held.add("{place + 1}") }
+  }
+
+  if held == "" { "x" } else { held }
+}
+
+// Reads the rules of a method back from the page.
+fn check_method(digits: Str, texture: Str) {
+  tab = open_tab("/?plait={digits}-{texture}-0-home-method")
+  (shown, length) = (rows(tab), digits.size - 1)
+  last = shown.size - 1
+  expect shown[0] == "123456" and last % length == 0 and 1 <= last / length <= 6
+
+  lead = List.filled_by(length, i => change_between(shown[i], shown[i + 1]))
+  var notes: List<Text> = ["start"]
+  for i in 1..=last {
+    expect change_between(shown[i - 1], shown[i]) == lead[(i - 1) % length]
+    if shown[..i].find(shown[i]) is some(first) {
+      notes.push(if i == last { "home" } else { "repeats {first + 1}" })
+    }
+
+    if i % length == 0 {
+      expect (shown[i] == "123456") == (i == last)
+      expect tab.texts(css("#row-{i} .lead-end")) == ["lead {i / length}"]
+    }
+  }
+
+  repeats = notes.size - 2
+  expect tab.texts(css(".note")).filter(note => note != "") == notes
+  expect tab.count(css(".repeat")) == repeats and tab.count(css(".lead-end")) == last / length
+  expect tab.texts(css(".figures .own")).join("") == digits[..1].repeat(shown.size)
+  for bell in 1..=6 { expect drawn_path(tab, bell) == written_path(tab, bell) }
+
+  verdict = said(tab)
+  expect verdict[0] == "It’s home in the starting order at row {shown.size}."
+  expect verdict[1].starts_with(if repeats == 0 { "No order" } else { "{repeats} row" })
+  expect verdict[2].starts_with("It has {last / length} lead")
+  expect verdict[2].ends_with(" is {lead.join(" ")}")
+}
+
+test "whatever is repeated, the course keeps the rules, and what's said of it is true" (
+  runs: Runs,
+) {
+  set_time_limit(2m)
+  digits = runs.map(run => "{run.place}".repeat(Size(2 + run.length % 3))).join("")
+  check_method(digits, "flowing")
+}
+
+test "the shortest and longest courses, and those that have to repeat, keep the rules too" {
+  set_time_limit(2m)
+  check_method(each("12", "2323", "3333333333333333", longest_line), "dodging")
+}
+
+test "the verdict and the switch come before the longest course, or beside its top" {
+  set_time_limit(2m)
+  tab = open_tab("/?plait={longest_line}-calm-0-home-method")
+  for width in [390, 800, 1280] {
+    tab.resize(width, 844)
+    for target in [css(".verdict"), role(:switch, method_switch)] {
+      box = tab.bounding_box(target)
+      expect box.y > 0.0 and box.y + box.height < 780.0
+    }
+
+    expect not tab.overflows_horizontally(css("html"))
+
+    // The last row is still level with the ends of the strands.
+    (sheet, row) = (tab.bounding_box(css(".lanes")), tab.bounding_box(css(".finish")))
+    expect (sheet.y + sheet.height - (row.y + row.height)).abs() < 1.5
+  }
 }
 
 test "each row of figures is level with its knot, on any screen" {

@@ -33,6 +33,14 @@ pub view EditButtons() {
   </div>
 }
 
+pub view MethodSwitch() {
+  <Switch
+    label="Repeat as a method"
+    is_on={studio.current.is_method()}
+    on.flip={studio.set_is_method(value)}
+  />
+}
+
 pub view ShareButton() {
   <button on.click={sharing.copy_link()}><Icon name={icons.link}/>"Copy link"</button>
 }
@@ -97,6 +105,7 @@ pub view WeaveSettings() {
     <Switch
       label="Add rows to get home"
       is_on={@options.brings_home}
+      is_disabled={studio.current.is_method()}
       on.flip={studio.set_brings_home(value)}
     />
   </section>
@@ -136,9 +145,15 @@ pub view SoundSettings() {
   </section>
 }
 
-view Switch(label: Str, is_on: Bool, on.flip: Bool) {
+view Switch(label: Str, is_on: Bool, is_disabled: Bool = false, on.flip: Bool) {
   <label>
-    <input type="checkbox" role="switch" checked={is_on} on.change={on.flip(checked)}/>
+    <input
+      type="checkbox"
+      role="switch"
+      checked={is_on}
+      disabled={is_disabled}
+      on.change={on.flip(checked)}
+    />
     {label}
   </label>
 }

@@ -47,3 +47,10 @@ pub fn draw(tab: BrowserTab, corners: [(Int, Int)]) {
 pub fn knotted_path(tab: BrowserTab, bell: Int) -> List<Int> {
   drawn_path(tab, bell)[..tab.count(css(".knot"))]
 }
+
+pub fn said(tab: BrowserTab) -> List<Text> { tab.texts(css(".verdict p")) }
+
+pub const method_switch = "Repeat as a method"
+
+// Bell 2's line through the whole of Plain Bob, which is as long as a line can be.
+pub const longest_line = "2112345665434321123456656543211234565665432112343456654321122"

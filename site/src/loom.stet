@@ -39,6 +39,7 @@ pub view Loom() {
       plait={studio.plait}
       own_bell={studio.current.bell()}
       drawn_count={studio.current.drawing.size}
+      lead_length={studio.current.lead_length()}
       blow={ringing.blow}
     />
     <svg
@@ -75,7 +76,7 @@ view Picture() {
     <LoneStrand line={studio.line} bell={bell}/>
   } else {
     // A new key plays the weaving's animation again.
-    <Strands key={studio.current.options} plait={studio.plait} own_bell={bell}/>
+    <Strands key={(studio.current.options, studio.current.is_method())} plait={studio.plait} own_bell={bell}/>
   }
   <Slips design={studio.draft}/>
   <Knots line={studio.line} bell={bell}/>

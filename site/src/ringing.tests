@@ -1,5 +1,5 @@
 import test_tabs { BrowserTab, css, open_blank_tab, open_tab, wait }
-import ./helpers { begin_stroke, draw, lanes, rows, x_of, y_of }
+import ./helpers { begin_stroke, draw, lanes, longest_line, method_switch, rows, x_of, y_of }
 
 data Listener { has_sound: Bool = true }
 
@@ -27,6 +27,14 @@ test "what's rung is the rows that are shown, once, and then it stops" {
   tab.click("Ring it")
   wait(45s)
   expect heard() == rows(tab).join("") and tab.is_visible("Ring it")
+}
+
+test "all 361 rows of the longest course are rung" {
+  set_time_limit(2m)
+  tab = open_tab("/?plait={longest_line}-flowing-0-home-method")
+  tab.click("Ring it")
+  wait(10m)
+  expect heard().size == 361 * 6 and heard() == rows(tab).join("") and tab.is_visible("Ring it")
 }
 
 test "a minute has as many rows as the pace says" {
@@ -102,7 +110,7 @@ test "a change that's undone before the next blow has still stopped the ringing"
   tab = open_tab("/")
   tab.click("Ring it")
   wait(600ms)
-  tab.click(each("Clear", "Calm", "Weave again", "Add rows to get home"))
+  tab.click(each("Clear", "Calm", "Weave again", "Add rows to get home", method_switch))
   tab.click("Undo")
   expect tab.is_visible("Ring it") and tab.count(css(".bead")) == 0
   wait(3s)

@@ -54,6 +54,10 @@ pub fn set_brings_home(brings_home: Bool) {
   set_options(Options { ..@current.options, brings_home })
 }
 
+pub fn set_is_method(is_method: Bool) {
+  change_to(Design { ..@current, form: if is_method { :searched_lead } else { :once } })
+}
+
 fn set_options(options: Options) { change_to(@current.revised(@current.drawing, options)) }
 
 pub fn weave_again() {

@@ -12,6 +12,7 @@ pub fn remarks(design: Design, plait: Plait) -> List<Remark> {
   }
 
   var found: List<Remark> = [on_finish(design, plait), on_repeats(plait)]
+  if design.lead_length() is some(length) { found.push(on_leads(plait, length)) }
   slip_count = design.slips().size
   if slip_count > 0 { found.push(on_slips(slip_count)) }
   found
@@ -25,7 +26,7 @@ fn on_finish(design: Design, plait: Plait) -> Remark {
     }
   }
 
-  added_count = plait.rows.size - design.drawing.size
+  added_count = if design.is_method() { 0 } else { plait.rows.size - design.drawing.size }
   ending = if added_count == 0 { "" } else { ", with {added_count} added after your line" }
   Remark { mood: :good, text: "It’s home in the starting order at row {plait.rows.size}{ending}." }
 }
@@ -50,6 +51,13 @@ fn on_repeats(plait: Plait) -> Remark {
     mood: :flawed,
     text: "{rows} an earlier order, marked in red. A line that keeps moving gives the others more room.",
   }
+}
+
+fn on_leads(course: Plait, length: Int) -> Remark {
+  leads = ((course.rows.size - 1) / length).with_noun("lead", "leads")
+  changes = length.with_noun("change", "changes")
+  notation = course.changes()[..length].map(change => change.notation()).join(" ")
+  Remark { mood: :neutral, text: "It has {leads} of {changes}. In place notation, the lead is {notation}" }
 }
 
 fn on_slips(count: Int) -> Remark {
