@@ -200,6 +200,9 @@ h2 { margin: 0; font: 1.35rem var(--font-heading) }
 /* Shapes come and go during a stroke, so the pointer must hold on to the sheet itself. */
 .lanes * { pointer-events: none }
 
+/* This covers the sheet below a method's first lead, so that a finger there scrolls. */
+.later-leads { position: absolute; inset: calc(var(--from) * var(--unit)) 0 0 }
+
 .lanes path { stroke-linecap: round; stroke-linejoin: round }
 .pegs { stroke: #454d6b; stroke-width: 3 }
 

@@ -62,6 +62,9 @@ pub view Loom() {
       if ringing.blow is some(blow) { <Bead key={(blow.row, blow.place)} blow={blow}/> }
       <polyline class="ink" points={sheet.polyline(studio.ink)}/>
     </svg>
+    if studio.current.lead_length() is some(length) {
+      <div class="later-leads" style.--from={sheet.height(length + 1)}></div>
+    }
     if studio.line.size <= 1 {
       <p class="invitation">"Take hold of a bell, and drag a zigzag down the page."</p>
     }
@@ -76,7 +79,11 @@ view Picture() {
     <LoneStrand line={studio.line} bell={bell}/>
   } else {
     // A new key plays the weaving's animation again.
-    <Strands key={(studio.current.options, studio.current.is_method())} plait={studio.plait} own_bell={bell}/>
+    <Strands
+      key={(studio.current.options, studio.current.is_method())}
+      plait={studio.plait}
+      own_bell={bell}
+    />
   }
   <Slips design={studio.draft}/>
   <Knots line={studio.line} bell={bell}/>

@@ -1,4 +1,4 @@
-import test_tabs { css, open_blank_tab, open_tab }
+import test_tabs { BrowserTab, css, open_blank_tab, open_tab }
 import ./helpers {
   begin_stroke, draw, drawn_path, knotted_path, lanes, rows, written_path, x_of, y_of,
 }
@@ -175,4 +175,65 @@ test "a finger draws, a second one is ignored, and an interrupted stroke is forg
   tab.finger_move(lanes, x_of(3), y_of(4))
   tab.cancel_touch()
   expect knotted_path(tab, 1) == [1, 2, 3, 4] and tab.count(css(".whole")) == 6
+}
+
+const hunt_as_method = "/?plait=1234566543211-flowing-0-home-method"
+const loom = css(".loom")
+
+// Where a place and a row are, in pixels from the loom's corner.
+fn on_loom(tab: BrowserTab, place: Int, row: Int) -> (F64, F64) {
+  unit = tab.bounding_box(loom).width / 470.0
+  ((32.0 + x_of(place)) * unit, y_of(row) * unit)
+}
+
+test "a tap or a stroke that starts below the first lead changes nothing" {
+  tab = open_tab(hunt_as_method)
+  tab.resize(1280, 1400)
+  before = rows(tab)
+  for (first_row, last_row) in [(30, 30), (20, 25), (14, 14), (14, 5)] {
+    (from, to) = (on_loom(tab, 4, first_row), on_loom(tab, 4, last_row))
+    tab.point_at(loom, from.0, from.1)
+    tab.pointer_down()
+    tab.point_at(loom, to.0, to.1)
+    tab.pointer_up()
+    expect rows(tab) == before and tab.is_disabled("Undo")
+  }
+}
+
+test "a lead's end can be dragged or stepped, up to 61 rows" {
+  set_time_limit(2m)
+  tab = open_tab(hunt_as_method)
+  tab.resize(1280, 3000)
+  draw(tab, [(1, 13), (1, 15)])
+  expect tab.count(css(".knot")) == 15 and tab.has_text(css(".verdict"), "of 14 changes")
+  draw(tab, [(1, 15), (2, 11)])
+  tab.press_in(lanes, "right")
+  expect knotted_path(tab, 1) == [1, 2, 3, 4, 5, 6, 6, 5, 4, 3, 2, 3]
+  draw(tab, [(3, 12), (6, 70)])
+  expect tab.count(css(".knot")) == 61
+}
+
+test "until a lead has two rows, a stroke can start anywhere" {
+  tab = open_tab("/?plait={each("", "3")}-flowing-0-home-method")
+  expect rows(tab) == ["123456"] and tab.count(css(".lead-end")) == 0
+  draw(tab, [(3, 5)])
+  expect knotted_path(tab, 3) == [3, 3, 3, 3, 3] and rows(tab).size == 13
+}
+
+test "a finger draws on the first lead, and scrolls below it" {
+  tab = open_blank_tab()
+  tab.add_touch_screen()
+  tab.visit(hunt_as_method)
+  tab.resize(390, 1100)
+  tab.finger_down(lanes, x_of(1), y_of(13))
+  tab.finger_move(lanes, x_of(2), y_of(11))
+  tab.finger_up()
+  expect tab.count(css(".knot")) == 11
+
+  (before, top) = (rows(tab), tab.bounding_box(loom).y)
+  (x, y) = on_loom(tab, 3, 12)
+  tab.finger_down(loom, x, y)
+  tab.finger_move(loom, x, y - 200.0)
+  tab.finger_up()
+  expect rows(tab) == before and tab.bounding_box(loom).y < top - 100.0
 }

@@ -82,6 +82,7 @@ pub fn go_forward() {
 // Only one pointer draws at a time, so a second finger or a resting palm is ignored.
 pub fn put_pen_down(pointer_id: Int, point: Point) {
   if @pen is some(pen) and pen.pointer_id != pointer_id { return }
+  if not @current.takes_stroke_from(point) { return }
   @pen = Pen { pointer_id, stroke: Stroke(point) }
 }
 
