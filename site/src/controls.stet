@@ -68,7 +68,7 @@ pub view Examples() {
           class="plain bell-{drawing[0] + 1}"
           aria-label={example.label}
           on.click={
-            studio.set_drawing(drawing)
+            studio.pick(example)
             ringing.ring_new_line()
           }
         >

@@ -1,5 +1,7 @@
-import test_tabs { css, open_tab }
-import ./helpers { draw, knotted_path, method_switch, rows, said, written_path }
+import test_tabs { BrowserTab, css, open_tab, wait }
+import ./helpers {
+  draw, knotted_path, lanes, longest_line, method_switch, rows, said, written_path,
+}
 
 with test_tabs
 
@@ -121,4 +123,63 @@ test "a method's knots and hollow dots are all in its first lead" {
   tab = open_tab("/?plait=1166-flowing-0-home-method")
   expect knotted_path(tab, 1) == [1, 1, 2, 3] and rows(tab).size == 19
   expect tab.count(css(".slip")) == 2 and tab.count(css(".slip[cy='138'], .slip[cy='165']")) == 2
+}
+
+fn pick_plain_bob() -> BrowserTab {
+  tab = open_tab("/")
+  for control in ["Ring each new line", "Calm", "Plain Bob"] { tab.click(control) }
+  tab
+}
+
+test "Plain Bob is the real method, whatever the texture, and so is its link" {
+  tab = pick_plain_bob()
+  shown = rows(tab)
+  expect tab.is_checked(method_switch) and tab.count(css(".knot")) == 13
+  expect written_path(tab, 2).map(place => "{place}").join("") == longest_line
+  expect [13, 25, 37, 49, 61].map(number => shown[number - 1]).join(" ")
+    == "135264 156342 164523 142635 123456"
+  expect said(tab) == [
+    "It’s home in the starting order at row 61.",
+    "No order is repeated along the way.",
+    "It has 5 leads of 12 changes. In place notation, the lead is x 16 x 16 x 16 x 16 x 16 x 12",
+  ]
+
+  tab.click("Copy link")
+  (_, query) = (tab.copied() else panic("nothing was copied")).cut('?')
+  friend = open_tab("/?{query else panic("the link has no query")}", browser: "friend")
+  expect rows(friend) == shown and friend.is_checked(method_switch)
+
+  tab.click("Undo")
+  expect rows(tab).size == 23 and not tab.is_checked(method_switch)
+  tab.click("Redo")
+  wait(1s)
+  tab.reload()
+  expect rows(tab) == shown and tab.is_checked(method_switch)
+}
+
+test "a change hands Plain Bob back to the search, and Undo brings the real one back" {
+  set_time_limit(2m)
+  tab = pick_plain_bob()
+  real = rows(tab)
+  (control, code) = each(
+    ("Dodging", "2112345665434-dodging-0-home-method"),
+    ("Weave again", "2112345665434-calm-1-home-method"),
+    ("Repeat as a method", "2112345665434-calm-0-home"),
+    ("Plain Hunt", "1234566543211-calm-0-home-method"),
+    ("up", "211234566543-calm-0-home-method"),
+  )
+  if control == "up" { tab.press_in(lanes, "up") } else { tab.click(control) }
+  wait(1s)
+  expect rows(tab) != real and tab.address() == "/?plait={code}"
+  tab.click("Undo")
+  expect rows(tab) == real and tab.is_checked(method_switch)
+}
+
+test "Plain Bob outlasts a tap on a bell or a knot, and a click on the texture that's chosen" {
+  tab = pick_plain_bob()
+  real = rows(tab)
+  draw(tab, [(5, 0)])
+  draw(tab, [(3, 5)])
+  tab.click("Calm")
+  expect rows(tab) == real
 }

@@ -1,8 +1,16 @@
 import ./design { Design }
 
 test "every example is legal as it stands, and gets home by itself" (example: Example) {
-  design = Design { drawing: example.drawing() }
+  design = example.applied_to(Design {})
   expect design.slips().is_empty()
-  expect design.plait().comes_round() and design.plait().rows.size == design.drawing.size
+  expect design.is_method() == (example == :plain_bob)
+  row_count = if design.is_method() { 61 } else { design.drawing.size }
+  expect design.plait().comes_round() and design.plait().rows.size == row_count
   expect (design.plait().repeat_count() > 0) == (example == :stubborn)
+}
+
+test "no example changes the settings, or turns the switch off" (example: Example, design: Design) {
+  picked = example.applied_to(design)
+  expect picked.options == design.options
+  expect picked.is_method() == (design.is_method() or example == :plain_bob)
 }

@@ -1,5 +1,5 @@
 import test_tabs { BrowserTab, css, open_tab }
-import ./helpers { begin_stroke, draw, knotted_path, lanes, rows }
+import ./helpers { begin_stroke, draw, knotted_path, lanes, longest_line, rows }
 
 with test_tabs
 
@@ -33,8 +33,7 @@ test "a step goes on from where the bell is, and not from where it was drawn" {
 }
 
 test "the arrows stop at the last row that can be drawn" {
-  tab = open_tab("/")
-  tab.click("Plain Bob")
+  tab = open_tab("/?plait={longest_line}-flowing-0-home{each("", "-method")}")
   tab.press_in(lanes, "right")
   expect tab.count(css(".knot")) == 61
 }

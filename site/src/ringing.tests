@@ -29,6 +29,14 @@ test "what's rung is the rows that are shown, once, and then it stops" {
   expect heard() == rows(tab).join("") and tab.is_visible("Ring it")
 }
 
+test "Plain Bob is rung in 366 blows" {
+  set_time_limit(2m)
+  tab = open_tab("/")
+  for control in ["Ring each new line", "Plain Bob", "Ring it"] { tab.click(control) }
+  wait(100s)
+  expect heard().size == 366 and heard() == rows(tab).join("")
+}
+
 test "all 361 rows of the longest course are rung" {
   set_time_limit(2m)
   tab = open_tab("/?plait={longest_line}-flowing-0-home-method")

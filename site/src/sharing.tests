@@ -101,3 +101,8 @@ test "a damaged link stays in the address, where it can be mended" {
   wait(2s)
   expect tab.address() == "/?plait=1234-calm-0-home."
 }
+
+test "a link whose lead doesn't fit its line, such as Plain Bob's cut short, is reported" {
+  tab = open_tab("/?plait=2112345665434-calm-0-home-method-x.16.x.16")
+  expect tab.is_visible("That link is damaged, so here’s another plait.") and rows(tab).size == 23
+}

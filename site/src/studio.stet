@@ -2,6 +2,7 @@
 import extra/undo
 import widgets/toasts
 import ./design { Design, welcome }
+import ./examples { Example }
 import ./row { Bell }
 import ./search { Options }
 import ./stroke { Drawing, Point, Stroke }
@@ -45,6 +46,8 @@ pub fn open(design: Design) {
 }
 
 pub fn set_drawing(drawing: Drawing) { change_to(with_drawing(drawing)) }
+
+pub fn pick(example: Example) { change_to(example.applied_to(@current)) }
 
 pub fn clear() { set_drawing([]) }
 

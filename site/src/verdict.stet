@@ -57,7 +57,10 @@ fn on_leads(course: Plait, length: Int) -> Remark {
   leads = ((course.rows.size - 1) / length).with_noun("lead", "leads")
   changes = length.with_noun("change", "changes")
   notation = course.changes()[..length].map(change => change.notation()).join(" ")
-  Remark { mood: :neutral, text: "It has {leads} of {changes}. In place notation, the lead is {notation}" }
+  Remark {
+    mood: :neutral,
+    text: "It has {leads} of {changes}. In place notation, the lead is {notation}",
+  }
 }
 
 fn on_slips(count: Int) -> Remark {
