@@ -173,7 +173,7 @@ test "the help opens and closes, and keys that are pressed in it leave the line 
   tab = open_tab("/")
   before = rows(tab)
   tab.click("How it works")
-  expect tab.is_visible("Rub out the last row")
+  expect tab.is_visible("Rub out the last row") and tab.is_visible("Leads and methods")
   tab.press("3")
   tab.click("Close")
   expect not tab.is_visible("Rub out the last row") and rows(tab) == before

@@ -17,6 +17,7 @@ pub view HelpButton() {
         </button>
       </header>
       <Story/>
+      <Leads/>
       <Instructions/>
     </dialog.Dialog>
   }
@@ -34,6 +35,25 @@ view Story() {
   </p>
 }
 
+view Leads() {
+  <h3>"Leads and methods"</h3>
+  <p>
+    "Real ringing repeats a short pattern of swaps, called a lead. A lead leaves the bells in a new "
+    "order, so when the same swaps are made again, the bells take over each other’s paths, like "
+    "dancers trading places. After six leads at most, one ends in 1 2 3 4 5 6. The pattern is "
+    "called a method, and the whole journey is its course."
+  </p>
+  <p>
+    "Turn on “Repeat as a method”, and the rows that you draw are the first lead. Each lead’s end "
+    "is ruled off and numbered. Pick “Plain Bob” to hear one that ringers have rung for centuries."
+  </p>
+  <p>
+    "Ringers write a lead in place notation. Each step from one row to the next is a change, and "
+    "it’s named for the places whose bells stay still, while the rest swap in pairs. So 16 holds "
+    "the first and sixth places, and x swaps all three pairs."
+  </p>
+}
+
 view Instructions() {
   <h3>"Drawing"</h3>
   <ul>
@@ -43,6 +63,9 @@ view Instructions() {
       "Drag the circle at the end to make the line longer or shorter, or tap below it to add a straight run."
     </li>
     <li>"On a touch screen, scroll by the figures at the side."</li>
+    <li>
+      "In a method, only the first lead is drawn on. Below it, a tap adds nothing and a finger scrolls."
+    </li>
   </ul>
   <h3>"Keys"</h3>
   <p>
