@@ -237,3 +237,12 @@ test "a finger draws on the first lead, and scrolls below it" {
   tab.finger_up()
   expect rows(tab) == before and tab.bounding_box(loom).y < top - 100.0
 }
+
+test "on a phone, the sheet stays where it is when a longer lead makes the verdict grow" {
+  tab = open_tab("/?plait=123-calm-0-home-method")
+  tab.resize(390, 1100)
+  (top, height) = (tab.bounding_box(lanes).y, tab.bounding_box(css(".verdict")).height)
+  draw(tab, [(3, 3), (3, 20)])
+  expect tab.bounding_box(css(".verdict")).height > height + 20.0
+  expect (tab.bounding_box(lanes).y - top).abs() <= 1.0
+}
