@@ -78,6 +78,10 @@ pub fn Design.plait(self) -> Plait {
     every i, place in snap(@drawing).places { result.rows[i].bells[place] == @drawing[0] + 1 }
   }
 
+  claim if @is_method() {
+    if @drawing.size < 2 { result.rows.size == 1 } else { result.is_course(@drawing.size - 1) }
+  }
+
   // The added rows.
   spec added = result.rows.size - max(@drawing.size, 1)
   claim if not @is_method() { 0 <= added <= 8 }
@@ -89,8 +93,8 @@ pub fn Design.plait(self) -> Plait {
   line = if @drawing.is_empty() { snap([0]) } else { snap(@drawing) }
   match @form {
     :once => search.weave(line, @options)
-    :searched_lead => Plait.along(line, method.propose_lead(line, @options)).repeated()
-    :given_lead(lead) => Plait.along(line, lead).repeated()
+    :searched_lead => Plait.course(line, method.propose_lead(line, @options))
+    :given_lead(lead) => Plait.course(line, lead)
   }
 }
 

@@ -38,26 +38,81 @@ fn steer(change: Change, from: Place, to: Place) -> Change {
   Change.all.first_where(other => other.moves(from) == to) else panic("every step has a change")
 }
 
+// Whether the same places swap between one pair of rows as between another.
+spec fn is_same_change(above: Row, below: Row, other_above: Row, other_below: Row) -> Bool {
+  every from in 0..bell_count {
+    every to in 0..bell_count {
+      (above.bells[from] == below.bells[to]) == (other_above.bells[from] == other_below.bells[to])
+    }
+  }
+}
+
+// Every lead makes the changes of the one before, and so of the first. The plait stops at the first
+// lead that ends in the starting order.
+pub spec fn Plait.is_course(self, length: Int) -> Bool {
+  last = @rows.size - 1
+  1 <= length <= last
+    and last % length == 0
+    and @rows[last] == rounds
+    and (every i in length + 1..=last {
+      is_same_change(@rows[i - 1], @rows[i], @rows[i - length - 1], @rows[i - length])
+    })
+    and (every i in 1..last { i % length != 0 or @rows[i] != rounds })
+}
+
+// A method's whole course, in whose first lead the bell keeps to its line.
+pub fn Plait.course(line: Line, lead: [Change]) -> Plait {
+  require lead.size == line.places.size - 1
+  claim result.rows.size >= line.places.size
+  claim every i, place in line.places { result.rows[i].bells[place] == line.bell() }
+  claim if lead.is_empty() { result.rows.size == 1 } else { result.is_course(lead.size) }
+
+  Plait.along(line, lead).repeated()
+}
+
 // The course that has this plait as its first lead. The same changes are made again from each
 // lead's end, until one of those is rounds.
 pub fn Plait.repeated(self) -> Plait {
-  lead = @changes()
+  claim result.rows.size >= @rows.size and every i, row in @rows { result.rows[i] == row }
+  claim if @rows.size == 1 { result.rows.size == 1 } else { result.is_course(@rows.size - 1) }
+
+  length = @rows.size - 1
+  if length == 0 { return self }
   var rows = @rows
-  while rows[rows.size - 1] != rounds {
-    for change in lead { rows.push(rows[rows.size - 1].after(change)) }
+  while (rows.size - 1) % length != 0 or rows[rows.size - 1] != rounds {
+    invariant rows.size >= @rows.size and every i, row in @rows { rows[i] == row }
+    invariant every i in 1..rows.size { moves_one_place_at_most(rows[i - 1], rows[i]) }
+    invariant every i in length + 1..rows.size {
+      is_same_change(rows[i - 1], rows[i], rows[i - length - 1], rows[i - length])
+    }
+
+    invariant every i in 1..rows.size - 1 { i % length != 0 or rows[i] != rounds }
+
+    last = rows.size - 1
+    rows.push(changed_alike(rows[last], rows[last - length], rows[last - length + 1]))
   }
 
   Plait { rows }
 }
 
+// The row after the change that leads from `above` to `below`.
+fn changed_alike(row: Row, above: Row, below: Row) -> Row {
+  claim moves_one_place_at_most(row, result) and is_same_change(row, result, above, below)
+
+  row.after(change_between(above, below))
+}
+
+fn change_between(above: Row, below: Row) -> Change {
+  claim above.after(result) == below
+
+  Change.all.first_where(change => above.after(change) == below)
+    else panic("every row of a plait comes from a change")
+}
+
 // The change that leads from each row to the next.
 pub fn Plait.changes(self) -> List<Change> {
   var found = List<Change>()
-  for i in 1..@rows.size {
-    change = Change.all.first_where(other => @rows[i - 1].after(other) == @rows[i])
-      else panic("every row of a plait comes from a change")
-    found.push(change)
-  }
+  for i in 1..@rows.size { found.push(change_between(@rows[i - 1], @rows[i])) }
 
   found
 }

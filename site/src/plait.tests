@@ -53,3 +53,18 @@ test "any lead is home within six leads, which all make its changes" (lead: List
   for changes in course.changes().chunks(lead.size) { expect changes == lead }
   for i in lead.size..course.rows.size - 1 by lead.size { expect course.rows[i] != rounds }
 }
+
+// The number of leads depends only on the row that the first one ends in.
+test "each of the 720 rows that a lead can end in comes home within six leads" {
+  var leads: List<List<Change>> = [[]], ends = Set<Text>()
+  ends.add("123456")
+  for i in 0..720 {
+    for change in Change.all {
+      lead = leads[i] + [change]
+      course = Plait.along(snap([0]), lead).repeated()
+      expect course.rows.size <= 6 * lead.size + 1
+      if not ends.has(course.rows[lead.size].figures()) { leads.push(lead) }
+      ends.add(course.rows[lead.size].figures())
+    }
+  }
+}
