@@ -108,10 +108,13 @@ fn Search.weave_from(self, start: Int, width: Int) -> Proposal {
   var layers: List<List<Step>> = [
     [Step { order: start, change: :all_cross, parent: 0, clashes: 0, cost: 0 }],
   ]
-  for _ in 1..@choices.size { layers.push(thinned(@next_steps(layers, family_of), width)) }
+  var heard_by = List.filled(order_count, -1)
+  for _ in 1..@choices.size {
+    layers.push(thinned(@next_steps(layers, family_of, edit heard_by), width))
+  }
 
   lead_count = family_of.count(family => family == family_of[rounds_order])
-  proposals = @next_steps(layers, family_of).map(tip => {
+  proposals = @next_steps(layers, family_of, edit heard_by).map(tip => {
     lead = changes_to(tip, layers)
     join_cost = @awkwardness[Int(tip.change)][Int(lead[0])]
     flaws = Flaws {
@@ -126,22 +129,29 @@ fn Search.weave_from(self, start: Int, width: Int) -> Proposal {
   proposals.min_by(proposal => proposal.flaws) else panic("every step that's kept can get home")
 }
 
-// Every way of adding a row that can still get home.
-fn Search.next_steps(self, layers: [List<Step>], family_of: [Int]) -> List<Step> {
+// Every way of adding a row that can still get home. Each partial weave writes a mark of its own in
+// `heard_by`, at the families that it has rung.
+fn Search.next_steps(
+  self,
+  layers: [List<Step>],
+  family_of: [Int],
+  edit heard_by: [Int],
+) -> List<Step> {
   row = layers.size - 1
   is_lead_end = row + 1 == @choices.size
-  var steps = List<Step>(), heard_by = List.filled(order_count, -1)
+  var steps = List<Step>()
   for parent, from in layers[row] {
+    mark = parent * @choices.size + row
     var position = parent
     for _, layer in reverse layers {
-      heard_by[family_of[layer[position].order]] = parent
+      heard_by[family_of[layer[position].order]] = mark
       position = layer[position].parent
     }
 
     for Choice { change, whim } in @choices[row] {
       order = order_after(from.order, change)
       if not @can_get_home[row + 1][order] { continue }
-      is_clash = heard_by[family_of[order]] == parent and not is_lead_end
+      is_clash = heard_by[family_of[order]] == mark and not is_lead_end
       clashes = from.clashes + (if is_clash { 1 } else { 0 })
       awkwardness = if row == 0 { 0 } else { @awkwardness[Int(from.change)][Int(change)] }
       steps.push(Step { order, change, parent, clashes, cost: from.cost + awkwardness + whim })
