@@ -27,6 +27,11 @@ test "links from before there were methods open the rows that they did then" {
   expect fingerprint("") == 650_878_103
 }
 
+test "links to methods go on opening the same rows" {
+  set_time_limit(2m)
+  expect fingerprint("-method") == 767_143_250
+}
+
 test "a link's lead is rung as it's given, and is written back the same" {
   code = "1166-calm-2-open-method-12.x.16"
   design = read(code) else panic("a lead that fits the snapped line was refused")
