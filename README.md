@@ -28,6 +28,12 @@ With "Repeat as a method" on:
 - **"Plain Bob" is the real method.** It turns the switch on and sets its own changes. Changing the line, the texture or the switch, or a successful "Weave again", hands the weave back to the search.
 - **Links, reloads, Undo and Redo** keep the switch and the rows. A link whose lead doesn't fit its line is damaged. Links from before there were methods open the same rows, with the switch off.
 
+Where the ticket was open:
+
+- The texture is judged over every pair of changes in the course, including those on either side of a lead's end. After "Weave again", chance has a say in it, as it does in any plait.
+- Plain Bob outlasts anything that changes nothing, such as a click on the texture that's already chosen.
+- A method's link ends in `-method`. It can go on to give the lead, with dots between the changes, as in `?plait=123-calm-0-home-method-x.16`. That has to fit the snapped line, and is then kept just as Plain Bob's is.
+
 ## Where the brief was open
 
 - **What is "only where it breaks that rule"?** The bell follows the drawing from the top. A row is moved only if the bell has no time to get there from the last row that it kept, and then it goes as near as it can without losing the next. So one wide leap can move several rows while the bell catches up, and rows above the leap never move. A hollow dot shows where each moved row was drawn.
@@ -35,6 +41,7 @@ With "Repeat as a method" on:
 - **What if a line doesn't end where it began?** It isn't bent. Up to eight rows, labeled "added", go after it to get home. They're also added if the bell is home and the other five can't be. A switch turns that off.
 - **Is the finish a repeat?** The starting order isn't marked in the last row, and is marked if it comes back anywhere else.
 - **Which matters more?** The search prefers fewer repeats to getting home, and then the fewest added rows. "Weave again" gives up none of the three.
+- A stroke up from anywhere in the line's last row rubs rows out.
 - A line has at most 61 rows. As in a tower, there's a beat's rest after every second row. Any change to the plait stops the ringing, and Undo doesn't start it again.
 - The window follows the bells until the next scroll, click or key.
 - If the sound falls behind, as when headphones are slow to wake, the beats shorten by a tenth until it catches up. A blow that would be over a second late is left out.
@@ -42,7 +49,7 @@ With "Repeat as a method" on:
 
 ## The rules, and how they're checked
 
-These are **proved**, for every drawing, stroke and setting:
+These are **proved**, for every drawing, stroke and setting. A method's whole course is a plait, so the rules for plaits cover it.
 
 | Rule | Where |
 |-|-|
@@ -51,8 +58,11 @@ These are **proved**, for every drawing, stroke and setting:
 | Snapping moves a row only if no legal line could keep it along with the rows that were kept above it. A legal drawing isn't changed at all. | line.stet |
 | The list of snapped rows has just those that were moved, once each. | design.stet |
 | In the plait, the drawn bell is on its snapped line in every drawn row, whatever the search proposes. | plait.stet, design.stet |
-| At most eight rows are added, none with the switch off, and any that are end in 1 2 3 4 5 6. | search.stet, design.stet |
-| If "Weave again" finds a weave, it's a different one around the same line, with no more repeats. If the old one got home, so does the new one, in no more rows. | design.stet |
+| Outside a method, at most eight rows are added, none with "Add rows to get home" off, and any that are end in 1 2 3 4 5 6. | search.stet, design.stet |
+| If "Weave again" finds a weave, it's a different one around the same line, with no more repeats. In a method, its course is no shorter. Otherwise, if the old one got home, so does the new one, in no more rows. | design.stet |
+| A method's course is a whole number of leads, each as long as the line. Every lead makes the same changes as the one before, and the course stops at the first lead that ends in 1 2 3 4 5 6. With fewer than two drawn rows, it's one row. | plait.stet, design.stet |
+| Revising the drawing or the weave's settings drops a given lead and leaves the switch alone. A revision that changes neither keeps the lead. | design.stet |
+| A stroke is refused just when it starts below the last row of a method's line that has two or more. | design.stet |
 | A row is found to be a repeat just when an earlier row has its order, apart from the finish. The count of them is exact. | plait.stet |
 | A stroke moves no drawn row that's above its highest point or below its lowest, each taken to the nearest row. | stroke.stet |
 | Only a stroke from a bell or from the line's last row can rub rows out, and the line then ends where the pen is lifted. | stroke.stet |
@@ -66,17 +76,21 @@ Where the proofs stop:
 
 - They're about the values that the page works out, and not about what it shows or sounds, or which handler calls what. They don't say that a call can't panic.
 - The search itself isn't proved. Its answer is **checked on every weave**: a change that would pull the bell off its line is replaced, and added rows that break their rule are left off. It's proved that added rows which keep the rule are kept. That the search finds a way home, and never needs correcting, is only tested.
+- That a given lead fits its line is **checked whenever a design is made**.
 - The rules for strokes are about the rows as they were drawn. Snapping comes afterward, so a reshaping can still shift the snapped line below it, and any edit can shift rows above it that were already snapped.
 
 The rest is **only tested**:
 
 - **Which place a stroke gives each row that it crosses,** against a model on generated scribbles. Turning the pointer's position into a point on the sheet, and filling the gap below a line's end, have hand-picked cases.
-- **How good the search is.** With the switch on, it gets every line of up to seven rows home with no repeat, in as few rows as any weave could, in each texture's first weave. With it off, it matched a search of every weave on 120 short lines. It also brought 30 long lines home with no repeats. It's brief, though. On a very cramped line it can leave a repeat that another weave would avoid, and on a longer line it can add a row too many, as it does on one of the 22,326 first weaves of eight rows. "Weave again" may then do better.
-- **That the page matches the plait.** The figures, the strands, the red marks, the "added" labels and the verdict on repeats and getting home are read back for generated drawings.
+- **How good the search is.** With "Add rows to get home" on, it gets every line of up to seven rows home with no repeat, in as few rows as any weave could, in each texture's first weave. With it off, it matched a search of every weave on 120 short lines. It also brought 30 long lines home with no repeats. It's brief, though. On a very cramped line it can leave a repeat that another weave would avoid, and on a longer line it can add a row too many, as it does on one of the 22,326 first weaves of eight rows. "Weave again" may then do better.
+- **How good the search for a lead is.** For every line of up to five rows, in each texture, it matches a model that rings every possible lead. Of 30 wandering lines of 61 rows, none gets a repeat and 26 get six leads, where a far longer search gives 29 of them six. On a long line that lingers it can fall several leads short, and "Weave again" may then do better. Its speed was only measured by hand, at about a tenth of a second in Chromium for 61 rows. "Weave again" runs it up to eight times.
+- **That a course has at most six leads,** for each of the 720 rows that a lead can end in, and that a given lead is rung as it's given.
+- **That links go on opening the same rows,** for 300 from before there were methods, and 300 to methods.
+- **That the page matches the plait.** The figures, the strands, the red marks, the "added" labels and the verdict on repeats and getting home are read back for generated drawings, and so are a method's lead numbers and place notation.
 - **That the strikes sent to the speaker are the plait's,** in order and in time, and that a change stops them, under generated runs of button and key presses.
 - **That the real speaker sounds them.** site/test/listen.py records one plait from the built page's audio graph in Chromium, in both voices. It checks by pitch that each beat has the right bell and each rest has none, that the drawn bell is louder, and that nothing clips. It also checks that no bells clash when the sound is slow to start. It renders to memory on a stand-in clock, so it doesn't try a sound card, or a browser's rules about when a page may start to play.
 - **That the address keeps up,** under generated timings of keys.
-- The bells' pitches and fading, the keyboard, touch, Undo and links.
+- The bells' pitches and fading, the keyboard, touch, Undo, links, Plain Bob and the layout on a phone.
 
 Nobody has judged the tone by ear.
 
@@ -87,7 +101,7 @@ It's all in site/src, apart from the listening script in site/test.
 | | |
 |-|-|
 | Rules | row, line, plait, design, score |
-| The search | search, orders, texture |
+| The search | search, method, orders, texture |
 | Other plain functions | stroke, sheet, tone, verdict, link, examples |
 | State | studio, ringing, keys, sharing, speaker |
 | Views | app, loom, strands, bells, figures, controls, help |
