@@ -145,16 +145,8 @@ pub proof fn snapping_keeps_a_step(drawn: [Place], longer: [Place], last: Int) {
 
   if last > 0 { snapping_keeps_a_step(drawn, longer, last - 1) }
   if 0 < last < drawn.size {
-    goes_a_place_a_row(snap(drawn), last, drawn.size - 1)
     needs_no_detour(drawn, longer, last, snap(drawn).places[last - 1])
   }
-}
-
-proof fn goes_a_place_a_row(line: Line, from: Int, to: Int) {
-  require 0 <= from <= to < line.places.size
-  claim (line.places[to] - line.places[from]).abs() <= to - from
-
-  if from < to { goes_a_place_a_row(line, from, to - 1) }
 }
 
 // A step that has the new last row in reach anyway doesn't change for its sake.

@@ -80,8 +80,6 @@ pub fn Plait.repeated(self) -> Plait {
   if length == 0 { return self }
   var rows = @rows
   while (rows.size - 1) % length != 0 or rows[rows.size - 1] != rounds {
-    invariant rows.size >= @rows.size and every i, row in @rows { rows[i] == row }
-    invariant every i in 1..rows.size { moves_one_place_at_most(rows[i - 1], rows[i]) }
     invariant every i in length + 1..rows.size {
       is_same_change(rows[i - 1], rows[i], rows[i - length - 1], rows[i - length])
     }
