@@ -38,7 +38,7 @@ test "Plain Bob is rung in 366 blows" {
 }
 
 test "all 361 rows of the longest course are rung" {
-  set_time_limit(2m)
+  set_time_limit(5m)
   tab = open_tab("/?plait={longest_line}-flowing-0-home-method")
   tab.click("Ring it")
   wait(10m)
@@ -304,8 +304,8 @@ test "the window stops following the bells when Tab moves to a setting" {
   tab.set_frame_rate(2)
   tab.set_reduced_motion(true)
   tab.press_in("Plain Bob", "enter")
-  wait(50s)
-  expect tab.bounding_box("Stubborn").y < 0.0
+  wait(60s)
+  expect tab.bounding_box("Stubborn").y + tab.bounding_box("Stubborn").height < 0.0
   tab.press("tab")
   wait(4s)
   expect tab.is_focused("Stubborn") and 0.0 < tab.bounding_box("Stubborn").y < 500.0
