@@ -6,6 +6,7 @@ Draw the path of one bell through six. The page weaves the other five around it,
 - **Or use the keys:** 1 to 6 start a line, the arrows draw it, and Space rings it. H sounds its bell alone.
 - **Choose how the others move,** or ask for another weave. Pick tower bells or handbells, and a pace.
 - **Repeat the line as a method,** with the bells swapping roles until they come home.
+- **Keep the tenor behind,** so that the deepest bell marks the end of each row.
 - **Copy the link** to share a plait. The address holds the line and its weave, so a reload keeps them too.
 
 It's written in Stet, whose pages are experimental. It has been tried only in Chromium.
@@ -15,6 +16,30 @@ It's written in Stet, whose pages are experimental. It has been tried only in Ch
     stet test              # runs the tests, some of them in Chromium
     stet test --scripts    # also listens to the built page, which needs Python 3.10
     stet release           # writes the site to site/dist
+
+## Open questions
+
+- **Should "Tenor behind" ever bend a line?** The ticket has bell 6 last in each row, and the brief says that a drawn path is changed only where it moves more than one place. Both can't hold for a line that goes to sixth place, or for a line of bell 6's that leaves it. The first screen's line, "Plain Hunt" and "Treble Bob" all go there. For now the line wins, and the tenor gives way as described below.
+
+## Tenor behind
+
+The switch is off at first. With it on:
+
+- **Bell 6 rings last in each row,** in added rows and through a method's whole course too, unless the line is in its way. The verdict says that the tenor is behind.
+- **The search has the same preferences,** and so does "Weave again". Five bells have fewer orders, so repeats come sooner and some courses have fewer leads.
+- **Flipping it is one step for Undo,** and stops the ringing. Drawing, a texture, "Repeat as a method", "Clear" and every example but "Plain Bob" leave it on.
+- **Links, reloads, Undo and Redo** keep the switch and the rows. Links from before there was a switch open the same rows, with it off.
+
+Where the ticket was open:
+
+- **The line is never changed for the tenor's sake.** In just the rows where another bell's line is in sixth place, the tenor rings fifth. If the line is bell 6's own, the tenor follows it, and in any added rows goes straight back. The verdict then says in how many rows the tenor isn't last, and why.
+- In a method, every lead makes the same changes, so the tenor gives way at the same rows of each. If the line ends with the tenor out of last place, the tenor takes over other bells' paths in the later leads.
+- "Plain Bob" needs all six bells, so picking it turns "Tenor behind" off, in the same step for Undo, and says so. Turning it on again hands the weave back to the search.
+- A link has `-tenor` before any `-method`, as in `?plait=123-calm-0-home-tenor-method`. One that also gives a lead is damaged.
+
+## On a phone
+
+Where the page has one column, "Settings" in the bar at the bottom opens the examples, the textures, "Weave again", the switches and the sound settings, from anywhere in a course. They have their own "Ring it", and stay open until they're closed or an example is picked. The bells are on the first screen when the page opens.
 
 ## Methods
 
