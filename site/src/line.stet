@@ -1,5 +1,5 @@
 // A line is the path of one bell, and snapping turns any drawing into one.
-import ./row { Bell, Change, Place }
+import ./row { Bell, Change, Place, last_place, tenor }
 
 pub fn is_legal_step(from: Place, to: Place) -> Bool {
   claim result == (to == from or to == from - 1 or to == from + 1)
@@ -27,6 +27,34 @@ pub fn Line.fits(self, lead: [Change]) -> Bool {
   }
 
   true
+}
+
+// Where a tenor that's kept behind rings in a row, which may be past the line's end. The line is
+// never bent for it, so it's as near to last as the line lets it be.
+pub fn Line.tenor_place(self, row: Int) -> Place {
+  require row >= 0
+
+  if @bell() != tenor {
+    return if @places.get(row) == last_place { last_place - 1 } else { last_place }
+  }
+
+  end = @places.size - 1
+  if row <= end { @places[row] } else { @places[end] + min(row - end, last_place - @places[end]) }
+}
+
+// Whether a change can lead to this row. It has to keep the bell on its line, as far as that goes,
+// and may have to keep the tenor behind.
+pub fn Line.allows(self, change: Change, row: Int, is_tenor_behind: Bool) -> Bool {
+  require row >= 1
+
+  (row >= @places.size or change.moves(@places[row - 1]) == @places[row])
+    and (not is_tenor_behind or change.moves(@tenor_place(row - 1)) == @tenor_place(row))
+}
+
+pub fn Line.changes_into(self, row: Int, is_tenor_behind: Bool) -> List<Change> {
+  require row >= 1
+
+  Change.all.filter(change => @allows(change, row, is_tenor_behind))
 }
 
 // Whether a bell that's in `place` in one row has time to get to where a later row was drawn.

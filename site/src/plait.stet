@@ -1,5 +1,5 @@
 // A plait is all six bells' paths, as a list of rows. Whatever is drawn or rung comes from one.
-import ./line { Line, is_legal_step }
+import ./line { Line }
 import ./row { Bell, Change, Place, Row, bell_count, rounds }
 
 // A bell that's in some place of one row is in that place or the next one over in the row below.
@@ -14,28 +14,29 @@ pub type Plait { pub readonly rows: List<Row> }
   claim every i in 1..@rows.size { moves_one_place_at_most(@rows[i - 1], @rows[i]) }
 
 // Rings the proposed changes, which may go on past the end of the line. One that's missing, or that
-// would pull the bell off its line, is replaced. So no mistake in a search can break a rule.
-pub fn Plait.along(line: Line, proposed: [Change]) -> Plait {
+// would pull the bell off its line or the tenor from behind, is replaced. So no mistake in a search
+// can break a rule.
+pub fn Plait.along(line: Line, proposed: [Change], is_tenor_behind: Bool = false) -> Plait {
   claim result.rows.size == max(line.places.size, proposed.size + 1)
   claim every i, place in line.places { result.rows[i].bells[place] == line.bell() }
 
   var rows: List<Row> = [rounds]
   for i in 1..max(line.places.size, proposed.size + 1) {
-    var change = proposed.get(i - 1) else :all_cross
-    if i < line.places.size { change = steer(change, line.places[i - 1], line.places[i]) }
+    change = steer(proposed.get(i - 1) else :all_cross, line, i, is_tenor_behind)
     rows.push(rows[i - 1].after(change))
   }
 
   Plait { rows }
 }
 
-fn steer(change: Change, from: Place, to: Place) -> Change {
-  require is_legal_step(from, to)
-  claim result.moves(from) == to
-  claim if change.moves(from) == to { result == change }
+fn steer(change: Change, line: Line, row: Int, is_tenor_behind: Bool) -> Change {
+  require row >= 1
+  claim line.allows(result, row, is_tenor_behind)
+  claim if line.allows(change, row, is_tenor_behind) { result == change }
 
-  if change.moves(from) == to { return change }
-  Change.all.first_where(other => other.moves(from) == to) else panic("every step has a change")
+  if line.allows(change, row, is_tenor_behind) { return change }
+  Change.all.first_where(other => line.allows(other, row, is_tenor_behind))
+    else panic("every step has a change")
 }
 
 // Whether the same places swap between one pair of rows as between another.
@@ -61,13 +62,13 @@ pub spec fn Plait.is_course(self, length: Int) -> Bool {
 }
 
 // A method's whole course, in whose first lead the bell keeps to its line.
-pub fn Plait.course(line: Line, lead: [Change]) -> Plait {
+pub fn Plait.course(line: Line, lead: [Change], is_tenor_behind: Bool = false) -> Plait {
   require lead.size == line.places.size - 1
   claim result.rows.size >= line.places.size
   claim every i, place in line.places { result.rows[i].bells[place] == line.bell() }
   claim if lead.is_empty() { result.rows.size == 1 } else { result.is_course(lead.size) }
 
-  Plait.along(line, lead).repeated()
+  Plait.along(line, lead, is_tenor_behind).repeated()
 }
 
 // The course that has this plait as its first lead. The same changes are made again from each

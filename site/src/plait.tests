@@ -13,6 +13,32 @@ test "a wrong or missing change can't pull the bell off its line" {
   expect Plait.along(snap([0, 0, 1, 2]), [:all_cross]).path_of(1) == [0, 0, 1, 2]
 }
 
+// Crossing every pair would move the tenor in every row.
+fn tenor_path(places: [Place], row_count: Size) -> List<Place> {
+  line = snap(places)
+  plait = Plait.along(line, List.filled(row_count - 1, Change.all_cross), is_tenor_behind: true)
+  expect plait.path_of(line.bell())[..places.size] == line.places
+  plait.path_of(6)
+}
+
+test "a wrong change can't pull the tenor from behind, along the line or after it" {
+  expect tenor_path([2, 3, 4, 4], 6) == [5, 5, 5, 5, 5, 5]
+  expect tenor_path([5, 5], 4) == [5, 5, 5, 5]
+}
+
+test "the tenor gives way by one place, in just the rows where the line is last" {
+  expect tenor_path([3, 4, 5, 5, 4, 5], 8) == [5, 5, 4, 4, 5, 4, 5, 5]
+}
+
+test "the tenor follows a line of its own, and then goes straight back" {
+  expect tenor_path([5, 4, 3, 2], 9) == [5, 4, 3, 2, 3, 4, 5, 5, 5]
+}
+
+test "every step of every line has a change that suits the tenor too" {
+  line = snap([Place(each(0..6)), Place(each(0..6)), Place(each(0..6))])
+  for row in 1..6 { expect not line.changes_into(row, true).is_empty() }
+}
+
 test "the rounds at the finish aren't a repeat, but rounds in the middle are" {
   plait = Plait.along(snap([0]), [:all_cross, :all_cross, :all_cross, :all_cross])
   expect figures(plait) == ["123456", "214365", "123456", "214365", "123456"]

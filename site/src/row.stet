@@ -8,6 +8,10 @@ pub type Bell = Int where 1 <= it <= bell_count
 // A position in a row. The bell in place 0 sounds first.
 pub type Place = Int where 0 <= it < bell_count
 
+// Ringers call the deepest bell the tenor, and say that it's "behind" when it rings last.
+pub const tenor: Bell = bell_count
+pub const last_place: Place = bell_count - 1
+
 // These are all twelve ways in which neighbors can trade places. As ringers do, we name each for
 // the places that hold still, counted from 1. A place's partner is the one that it trades with.
 pub table Change | partners: [Place; 6] {
