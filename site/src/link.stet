@@ -1,5 +1,6 @@
-// A design as a short code for an address, such as "234565-calm-3-home". A method's code goes on
-// with "-method", and then with its lead if that was given, as in "123-calm-0-home-method-x.16".
+// A design as a short code for an address, such as "234565-calm-3-home", and then "-tenor" if the
+// tenor is behind. A method's code goes on with "-method", and then with its lead if that was
+// given, as in "123-calm-0-home-method-x.16".
 import ./design { Design, Form }
 import ./row { Change, Place }
 import ./search { Options }
@@ -7,9 +8,10 @@ import ./stroke { Drawing }
 import ./texture { Texture }
 
 pub fn write(design: Design) -> Text {
-  Options { texture, variation, brings_home } = design.options
+  Options { texture, variation, brings_home, is_tenor_behind } = design.options
   places = design.drawing.map(place => "{place + 1}").join("")
-  code = "{places}-{texture.name}-{variation}-{if brings_home { "home" } else { "open" }}"
+  var code = "{places}-{texture.name}-{variation}-{if brings_home { "home" } else { "open" }}"
+  if is_tenor_behind { code.add("-tenor") }
   match design.form {
     :once => code
     :searched_lead => "{code}-method"
@@ -25,10 +27,11 @@ pub fn read(code: Str) -> Design? {
     texture: try Texture.from_name(texture),
     variation: try u16.of(try variation.to_int()),
     brings_home: ending == "home",
+    is_tenor_behind: parts.get(4) == "tenor",
   }
 
   drawing = try read_drawing(places)
-  match parts[4..] {
+  match parts[if options.is_tenor_behind { 5 } else { 4 }..] {
     [] => Design { drawing, options }
     ["method"] => Design { drawing, options, form: :searched_lead }
     ["method", notation] => read_method(drawing, options, notation)

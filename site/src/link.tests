@@ -47,3 +47,9 @@ test "a link whose lead is misspelled, or doesn't fit its line, is damaged" {
   expect read(each("", "1") + "-calm-0-home-method-x") is none
   expect read("123-calm-0-home-") is none and read("123-calm-0-home-x.16") is none
 }
+
+test "only a link that says so has the tenor behind" {
+  expect read("123-calm-0-home" + each("", "-method"))?.options.is_tenor_behind == false
+  expect read("123-calm-0-open-tenor" + each("", "-method"))?.options.is_tenor_behind == true
+  expect read("123-calm-0-home-" + each("tenor-", "tenor-tenor", "method-tenor", "ten")) is none
+}

@@ -14,7 +14,10 @@ import ./texture { Texture }
 pub const max_added_rows = 8
 
 // A short line has few ways home, so it takes more tries to hit on the best. They cost little.
-fn max_attempts(line: Line) -> Int { max(8, 128 / line.places.size) }
+// The same goes for any line with the tenor behind, which leaves a sixth of the orders.
+fn max_attempts(line: Line, options: Options) -> Int {
+  max(8, 128 / line.places.size) * (if options.is_tenor_behind { 3 } else { 1 })
+}
 
 pub data Options {
   texture: Texture = :flowing,
@@ -25,13 +28,16 @@ pub data Options {
 
   // Whether rows may be added after the line's end, so as to finish in rounds.
   brings_home: Bool = true,
+
+  // Whether bell 6 rings last wherever the line lets it.
+  is_tenor_behind: Bool = false,
 }
 
 pub fn weave(line: Line, options: Options) -> Plait {
   claim every i, place in line.places { result.rows[i].bells[place] == line.bell() }
   claim adds_rows_fairly(result, line, options.brings_home)
 
-  accept(line, propose(line, options), options.brings_home)
+  accept(line, propose(line, options), options)
 }
 
 // At most eight rows follow the line, and any that do are wanted and end in the starting order.
@@ -44,19 +50,19 @@ spec fn adds_rows_fairly(plait: Plait, line: Line, brings_home: Bool) -> Bool {
 }
 
 // Rings what the search proposed. If the rows that it added break a rule, they're left off.
-fn accept(line: Line, proposed: [Change], brings_home: Bool) -> Plait {
-  spec whole = Plait.along(line, proposed)
-  claim adds_rows_fairly(result, line, brings_home)
+fn accept(line: Line, proposed: [Change], options: Options) -> Plait {
+  spec whole = Plait.along(line, proposed, options.is_tenor_behind)
+  claim adds_rows_fairly(result, line, options.brings_home)
   claim every i, place in line.places { result.rows[i].bells[place] == line.bell() }
-  claim if adds_rows_fairly(whole, line, brings_home) { result == whole }
+  claim if adds_rows_fairly(whole, line, options.brings_home) { result == whole }
 
-  plait = Plait.along(line, proposed)
+  plait = Plait.along(line, proposed, options.is_tenor_behind)
   added = plait.rows.size - line.places.size
-  if added == 0 or (brings_home and added <= max_added_rows and plait.comes_round()) {
+  if added == 0 or (options.brings_home and added <= max_added_rows and plait.comes_round()) {
     return plait
   }
 
-  Plait.along(line, proposed[..line.places.size - 1])
+  Plait.along(line, proposed[..line.places.size - 1], options.is_tenor_behind)
 }
 
 // What a weave is judged by, most important first. Less is better, and false is less than true.
@@ -72,7 +78,7 @@ fn propose(line: Line, options: Options) -> List<Change> {
   if line.places.size == 1 { return [] }
   first = attempt(line, options, 0)
   var best = first.best
-  for number in 1..max_attempts(line) {
+  for number in 1..max_attempts(line, options) {
     if best.flaws <= first.ideal { break }
     other = attempt(line, options, number).best
     if other.flaws < best.flaws { best = other }
@@ -85,14 +91,13 @@ fn attempt(line: Line, options: Options, number: Int) -> Attempt {
   var search = Search(options, number)
   last = line.places.size - 1
   for i in 1..=last {
-    allowed = Change.all.filter(change => change.moves(line.places[i - 1]) == line.places[i])
-    search.advance(allowed, may_finish: i == last)
+    search.advance(line.changes_into(i, options.is_tenor_behind), may_finish: i == last)
   }
 
   var best = search.best_so_far()
-  for _ in 0..(if options.brings_home { max_added_rows } else { 0 }) {
+  for added in 1..=(if options.brings_home { max_added_rows } else { 0 }) {
     if not best.flaws.is_unfinished { break }
-    search.advance(Change.all, may_finish: true)
+    search.advance(line.changes_into(last + added, options.is_tenor_behind), may_finish: true)
     longer = search.best_so_far()
     if longer.flaws < best.flaws { best = longer }
   }

@@ -2,6 +2,7 @@ import ./line { snap }
 import ./row { Place, Row, rounds }
 
 const as_drawn = Options { brings_home: false }
+const tenor_behind = Options { is_tenor_behind: true }
 
 fn figures(plait: Plait) -> List<Text> { plait.rows.map(row => row.figures()) }
 
@@ -49,11 +50,11 @@ test "rows are added only when that's allowed, and no more than the way home tak
 fn crosses(count: Size) -> List<Change> { List.filled(count, Change.all_cross) }
 
 test "added rows are left off if they aren't wanted, don't get home, or number over eight" {
-  expect accept(snap([0, 1]), crosses(2), true).rows.size == 3
-  expect accept(snap([0, 1]), crosses(2), false).rows.size == 2
-  expect accept(snap([0, 1]), crosses(3), true).rows.size == 2
-  expect accept(snap([0, 1, 0]), crosses(10), true).rows.size == 11
-  expect accept(snap([0, 1]), crosses(10), true).rows.size == 2
+  expect accept(snap([0, 1]), crosses(2), Options {}).rows.size == 3
+  expect accept(snap([0, 1]), crosses(2), as_drawn).rows.size == 2
+  expect accept(snap([0, 1]), crosses(3), Options {}).rows.size == 2
+  expect accept(snap([0, 1, 0]), crosses(10), Options {}).rows.size == 11
+  expect accept(snap([0, 1]), crosses(10), Options {}).rows.size == 2
 }
 
 // `weave` mends a bad proposal without a word, so this is what would notice a slip in the search.
@@ -164,17 +165,28 @@ fn farthest_from_home(row: Row) -> Int {
   farthest
 }
 
+// The rows that can come next. Past the line's end, any change will do. With the tenor behind, they
+// are just those that have it as far back as any does.
+fn next_rows(line: Line, rows: [Row], is_tenor_behind: Bool) -> List<Row> {
+  var found = Change.all.map(change => rows[rows.size - 1].after(change))
+  if line.places.get(rows.size) is some(place) {
+    found.retain(row => row.bells[place] == line.bell())
+  }
+
+  if not is_tenor_behind { return found }
+  farthest = found.map(row => row.place_of(6)).max()
+  found.filter(row => row.place_of(6) == farthest)
+}
+
 // The slow model with the switch on. It tries every way of going on from `rows` to rounds, in just
-// `rows_left` more rows and with no repeat. Past the line's end, any change will do.
-fn can_get_home(line: Line, edit rows: List<Row>, rows_left: Int) -> Bool {
-  for change in Change.all {
-    next = rows[rows.size - 1].after(change)
-    if line.places.get(rows.size) is some(place) and next.bells[place] != line.bell() { continue }
+// `rows_left` more rows and with no repeat.
+fn can_get_home(line: Line, is_tenor_behind: Bool, edit rows: List<Row>, rows_left: Int) -> Bool {
+  for next in next_rows(line, rows, is_tenor_behind) {
     if farthest_from_home(next) >= rows_left { continue }
     if rows_left == 1 { return true }
     if rows.has(next) { continue }
     rows.push(next)
-    is_found = can_get_home(line, edit rows, rows_left - 1)
+    is_found = can_get_home(line, is_tenor_behind, edit rows, rows_left - 1)
     _ = rows.pop()
     if is_found { return true }
   }
@@ -182,13 +194,13 @@ fn can_get_home(line: Line, edit rows: List<Row>, rows_left: Int) -> Bool {
   false
 }
 
-fn fewest_rows_home(line: Line) -> Int {
+fn fewest_rows_home(line: Line, is_tenor_behind: Bool = false) -> Int? {
   var rows: List<Row> = [rounds]
   for row_count in line.places.size..=line.places.size + 8 {
-    if can_get_home(line, edit rows, row_count - 1) { return row_count }
+    if can_get_home(line, is_tenor_behind, edit rows, row_count - 1) { return row_count }
   }
 
-  panic("a short line can get home with no repeat")
+  none
 }
 
 // Every legal line of this many rows.
@@ -207,12 +219,52 @@ test "every line of up to seven rows gets home with no repeat, in as few rows as
   set_time_limit(2m)
   for places in all_lines(each(2..=7)) {
     line = snap(places)
-    row_count = fewest_rows_home(line)
+    row_count = fewest_rows_home(line) else panic("a short line can get home with no repeat")
     for texture in Texture.all {
       plait = weave(line, Options { texture })
       expect plait.comes_round() and plait.repeat_count() == 0 and plait.rows.size == row_count
     }
   }
+}
+
+test "with the tenor behind, a line of up to seven rows gets home as soon as any true weave could" {
+  set_time_limit(2m)
+  for places in all_lines(each(2..=7)) {
+    line = snap(places)
+    row_count = fewest_rows_home(line, is_tenor_behind: true)
+    for texture in Texture.all {
+      plait = weave(line, Options { ..tenor_behind, texture })
+      is_flawless = plait.comes_round() and plait.repeat_count() == 0
+      expect (if is_flawless { some(plait.rows.size) } else { none }) == row_count
+    }
+  }
+}
+
+test "the tenor is as far back as the line lets it be, in every row" (
+  first: Place,
+  rest: List<Place>,
+  options: Options,
+) {
+  line = snap([first] + rest[..min(rest.size, 60)])
+  rows = weave(line, Options { ..options, is_tenor_behind: true }).rows
+  for i in 1..rows.size { expect next_rows(line, rows[..i], true).has(rows[i]) }
+}
+
+test "keeping the tenor behind can make the way home longer" {
+  texture = Texture.all[each(0..3)]
+  (line, with_it, without) = each((snap([0, 1, 2, 3]), 8, 7), (snap([1, 2, 3, 2]), 6, 5))
+  plait = weave(line, Options { ..tenor_behind, texture })
+  expect plait.comes_round() and plait.repeat_count() == 0 and plait.rows.size == with_it
+  expect plait.rows.all(row => row.bells[5] == 6)
+  expect weave(line, Options { texture }).rows.size == without
+}
+
+test "a bell that stays in third place leaves four orders in front of the tenor" (
+  texture: Texture,
+) {
+  plait = weave(straight(2, 16), Options { ..tenor_behind, texture })
+  expect plait.rows.size == 16 and plait.comes_round() and plait.repeat_count() == 11
+  expect figures(plait).all(row => row is "123456" | "213456" | "123546" | "213546")
 }
 
 test "no row is added to a line that a later attempt brings home by itself" {
