@@ -9,12 +9,14 @@ import ./stroke { Drawing, Point, max_drawn_rows }
 // The line is rung once, or repeated as a method. A method's lead is searched for or given.
 pub type Form = once | searched_lead | given_lead(List<Change>)
 
-pub fn Form.suits(self, drawing: Drawing) -> Bool {
-  if self is :given_lead(lead) { drawing.size >= 2 and snap(drawing).fits(lead) } else { true }
+// Only the search can keep the tenor behind, since a given lead is rung just as it is.
+pub fn Form.suits(self, drawing: Drawing, options: Options) -> Bool {
+  :given_lead(lead) = self else return true
+  drawing.size >= 2 and snap(drawing).fits(lead) and not options.is_tenor_behind
 }
 
 pub data Design { drawing: Drawing = [], options: Options = Options {}, form: Form = :once }
-  where form.suits(drawing)
+  where form.suits(drawing, options)
 
 pub fn Design.is_method(self) -> Bool { @form is not :once }
 
@@ -93,7 +95,8 @@ pub fn Design.plait(self) -> Plait {
   line = if @drawing.is_empty() { snap([0]) } else { snap(@drawing) }
   match @form {
     :once => search.weave(line, @options)
-    :searched_lead => Plait.course(line, method.propose_lead(line, @options))
+    :searched_lead =>
+      Plait.course(line, method.propose_lead(line, @options), @options.is_tenor_behind)
     :given_lead(lead) => Plait.course(line, lead)
   }
 }

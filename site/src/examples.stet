@@ -1,6 +1,7 @@
 // Lines to start from.
 import ./design { Design }
 import ./link
+import ./search { Options }
 import ./stroke { Drawing }
 
 // Each line is written as the bell's place in every row, counted from 1.
@@ -20,5 +21,8 @@ const plain_bob_lead = "x.16.x.16.x.16.x.16.x.16.x.12"
 // What picking the example makes of a design. Plain Bob is a whole method, and the rest are lines.
 pub fn Example.applied_to(self, design: Design) -> Design {
   if self != :plain_bob { return design.revised(@drawing(), design.options) }
-  link.read_method(@drawing(), design.options, plain_bob_lead) else panic("Plain Bob is mistyped")
+
+  // All six bells change in the real method, so the tenor can't stay behind.
+  options = Options { ..design.options, is_tenor_behind: false }
+  link.read_method(@drawing(), options, plain_bob_lead) else panic("Plain Bob is mistyped")
 }

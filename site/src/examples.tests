@@ -9,8 +9,12 @@ test "every example is legal as it stands, and gets home by itself" (example: Ex
   expect (design.plait().repeat_count() > 0) == (example == :stubborn)
 }
 
-test "no example changes the settings, or turns the switch off" (example: Example, design: Design) {
+test "no example turns a method off, or changes a setting, except that Plain Bob frees the tenor" (
+  example: Example,
+  design: Design,
+) {
   picked = example.applied_to(design)
-  expect picked.options == design.options
+  is_tenor_behind = design.options.is_tenor_behind and example != :plain_bob
+  expect picked.options == Options { ..design.options, is_tenor_behind }
   expect picked.is_method() == (design.is_method() or example == :plain_bob)
 }

@@ -47,7 +47,7 @@ pub fn read_method(drawing: Drawing, options: Options, notation: Str) -> Design?
   }
 
   form = Form.given_lead(lead)
-  if form.suits(drawing) { Design { drawing, options, form } } else { none }
+  if form.suits(drawing, options) { Design { drawing, options, form } } else { none }
 }
 
 // Reads the bell's place in each row, counted from 1.

@@ -32,6 +32,11 @@ test "links to methods go on opening the same rows" {
   expect fingerprint("-method") == 767_143_250
 }
 
+test "links with the tenor behind go on opening the same rows" {
+  set_time_limit(2m)
+  expect (fingerprint("-tenor"), fingerprint("-tenor-method")) == (323_439_815, 344_760_562)
+}
+
 test "a link's lead is rung as it's given, and is written back the same" {
   code = "1166-calm-2-open-method-12.x.16"
   design = read(code) else panic("a lead that fits the snapped line was refused")
@@ -44,6 +49,7 @@ test "a link whose lead is misspelled, or doesn't fit its line, is damaged" {
     "123-calm-0-home-method-" + each("", "x", "x.12", "x.16.x", "x.16.", "x.61", "x.16-x")
   ) is none
   expect read("11-calm-0-home-method-123456") is none
+  expect read("123-calm-0-home-tenor-method-x.16") is none
   expect read(each("", "1") + "-calm-0-home-method-x") is none
   expect read("123-calm-0-home-") is none and read("123-calm-0-home-x.16") is none
 }

@@ -15,9 +15,11 @@ const narrowing = 4
 const heat_count = 4
 
 // How many partial weaves the first heat keeps. A step of a line allows at most seven changes, so
-// for up to five rows that's all of them.
-fn first_width(line: Line) -> Int {
-  if line.places.size <= 5 { 7.pow(4) } else { max(2, 128 / line.places.size) }
+// for up to five rows that's all of them. With the tenor behind, there are a fifth as many starts,
+// and repeats are harder to avoid, so the time that's saved goes to keeping more.
+fn first_width(line: Line, options: Options) -> Int {
+  if line.places.size <= 5 { return 7.pow(4) }
+  max(2, 128 / line.places.size) * (if options.is_tenor_behind { 5 } else { 1 })
 }
 
 // What a course is judged by, most important first. Less is better.
@@ -34,7 +36,7 @@ pub fn propose_lead(line: Line, options: Options) -> List<Change> {
 
 fn best_proposal(line: Line, options: Options) -> Proposal {
   search = Search(line, options)
-  var starts = search.starts(), width = first_width(line)
+  var starts = search.starts(), width = first_width(line, options)
   var best = search.weave_from(starts[0], width)
   for _ in 0..heat_count {
     var heat = starts.map(start => search.weave_from(start, width))
@@ -61,7 +63,7 @@ fn rows_to_mend(flaws: Flaws, best: Flaws) -> Int {
   (flaws.repeats - allowed).ceil_div(flaws.lead_count())
 }
 
-// A change that keeps the bell on its line, and what chance adds to its cost.
+// A change that the line allows, and what chance adds to its cost.
 data Choice { change: Change, whim: Int }
 
 type Search {
@@ -81,8 +83,7 @@ fn Search.new(line: Line, options: Options) -> Search {
   var can_get_home = List.filled(line.places.size, List.filled(order_count, false))
   can_get_home[last][rounds_order] = true
   for row in reverse 0..last {
-    for change in Change.all {
-      if change.moves(line.places[row]) != line.places[row + 1] { continue }
+    for change in line.changes_into(row + 1, options.is_tenor_behind) {
       whim = if options.variation == 0 { 0 } else { dice.below(15) }
       choices[row].push(Choice { change, whim })
       for order in 0..order_count {

@@ -24,6 +24,16 @@ test "known lines give their best courses, in every texture and variation" {
   expect outcome("1212343456566565434321211", options) == (6, 145, 0)
 }
 
+test "known lines give their best courses with the tenor behind, in every texture and variation" {
+  plain = Options { texture: Texture.all[each(0..3)], variation: u16(each(0..4)) }
+  options = Options { ..plain, is_tenor_behind: true }
+  expect outcome("12345543211", options) == (4, 41, 0)
+  expect outcome("121", options) == (3, 7, 0)
+  expect outcome("123", options) == (6, 13, 0)
+  expect outcome("33333", options) == (1, 5, 0)
+  expect outcome("1212", options) == (2, 7, 2) and outcome("1212", plain) == (6, 19, 0)
+}
+
 // The slow model's judgment, which rings the whole course.
 fn flaws_of(lead: [Change], texture: Texture) -> Flaws {
   var rung = List<Change>(), heard = List<Row>(), row = rounds, repeats = 0, cost = 0
@@ -52,18 +62,34 @@ fn every_lead(places: [Place]) -> List<List<Change>> {
   leads
 }
 
+// Whether bell 6 is last in every row of a lead, or next to last where the line is. If the line is
+// bell 6's own, there's nothing to choose.
+fn keeps_tenor_behind(lead: [Change], places: [Place]) -> Bool {
+  if places[0] == 5 { return true }
+  var row = rounds
+  for i, change in lead {
+    row = row.after(change)
+    if row.place_of(6) != (if places[i + 1] == 5 { 4 } else { 5 }) { return false }
+  }
+
+  true
+}
+
 test "every line of up to five rows gets the best of all its leads" {
   set_time_limit(2m)
   (row_count, texture) = (each(2..=5), Texture.all[each(0..3)])
+  options = Options { texture, is_tenor_behind: each(false, true) }
   for number in 0..6.pow(row_count) {
     places = List.filled_by(Size(row_count), row => Place(number / 6.pow(row) % 6))
     line = snap(places)
     if line.places != places { continue }
-    best = every_lead(places).map(lead => flaws_of(lead, texture)).min() else panic("no lead")
-    expect flaws_of(propose_lead(line, Options { texture }), texture) == best
+    var leads = every_lead(places)
+    if options.is_tenor_behind { leads.retain(lead => keeps_tenor_behind(lead, places)) }
+    best = leads.map(lead => flaws_of(lead, texture)).min() else panic("no lead")
+    expect flaws_of(propose_lead(line, options), texture) == best
 
     // Another variation may stray from the texture, but gives up nothing else.
-    varied = propose_lead(line, Options { texture, variation: u16(number + 1) })
+    varied = propose_lead(line, Options { ..options, variation: u16(number + 1) })
     expect Flaws { ..flaws_of(varied, texture), cost: best.cost } == best
   }
 }
@@ -79,6 +105,17 @@ test "the search proposes a lead that fits, and judges its course truly" (
   line = snap(places)
   proposal = best_proposal(line, Options { texture })
   expect line.fits(proposal.lead) and proposal.flaws == flaws_of(proposal.lead, texture)
+}
+
+test "with the tenor behind, the lead that's proposed keeps it there, and is judged truly" (
+  places: Places,
+  texture: Texture,
+) {
+  set_time_limit(2m)
+  line = snap(places)
+  proposal = best_proposal(line, Options { texture, is_tenor_behind: true })
+  expect line.fits(proposal.lead) and keeps_tenor_behind(proposal.lead, line.places)
+  expect proposal.flaws == flaws_of(proposal.lead, texture)
 }
 
 // The search is brief, so it may miss the best. A far longer one gives 29 of these six leads.
