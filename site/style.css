@@ -106,9 +106,9 @@ h2 { margin: 0; font: 1.35rem var(--font-heading) }
 .verdict .good svg { color: var(--home) }
 .verdict .flawed svg { color: var(--alarm) }
 
-/* The desk sticks to the window, so a long verdict has to scroll inside it. */
+/* These stick to the window, so whatever doesn't fit in it has to scroll inside them. */
 @media (width > 74rem) {
-  .method .desk {
+  .method .desk, .settings {
     top: 1rem;
     max-height: calc(100dvh - 2rem);
     margin: -0.5rem;

@@ -174,6 +174,7 @@ test "the help opens and closes, and keys that are pressed in it leave the line 
   before = rows(tab)
   tab.click("How it works")
   expect tab.is_visible("Rub out the last row") and tab.is_visible("Leads and methods")
+  expect tab.has_text(css(".help"), "Turn on “Tenor behind”")
   tab.press("3")
   tab.click("Close")
   expect not tab.is_visible("Rub out the last row") and rows(tab) == before
@@ -190,6 +191,14 @@ test "a tall window doesn't widen the sheet until the settings are cut off" {
   tab = open_tab("/")
   tab.resize(1190, 1200)
   expect not tab.overflows_horizontally(css("html"))
+}
+
+test "a short, wide window doesn't hide the last setting until the course has gone by" {
+  tab = open_tab("/?plait=1234566543211-flowing-0-home-method")
+  tab.resize(1366, 625)
+  tab.scroll_by(css(".settings"), 0.0, 200.0)
+  box = tab.bounding_box(role(:switch, "Ring each new line"))
+  expect box.y > 0.0 and box.y + box.height <= 625.0
 }
 
 test "the toolbar fits a narrow phone" {

@@ -99,6 +99,11 @@ pub view WeaveSettings() {
       }
     </div>
     <p class="hint">{@options.texture.hint}</p>
+    <Switch
+      label="Tenor behind"
+      is_on={@options.is_tenor_behind}
+      on.flip={studio.set_is_tenor_behind(value)}
+    />
     <button disabled={studio.current.drawing.size <= 1} on.click={studio.weave_again()}>
       <Icon name={icons.shuffle}/>"Weave again"
     </button>

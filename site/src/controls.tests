@@ -1,6 +1,7 @@
 import test_tabs { BrowserTab, css, open_tab, wait }
 import ./helpers {
-  draw, knotted_path, lanes, longest_line, method_switch, rows, said, written_path,
+  draw, knotted_path, lanes, longest_line, method_switch, open_copied_link, rows, said,
+  tenor_switch, written_path,
 }
 
 with test_tabs
@@ -144,9 +145,7 @@ test "Plain Bob is the real method, whatever the texture, and so is its link" {
     "It has 5 leads of 12 changes. In place notation, the lead is x 16 x 16 x 16 x 16 x 16 x 12",
   ]
 
-  tab.click("Copy link")
-  (_, query) = (tab.copied() else panic("nothing was copied")).cut('?')
-  friend = open_tab("/?{query else panic("the link has no query")}", browser: "friend")
+  friend = open_copied_link(tab)
   expect rows(friend) == shown and friend.is_checked(method_switch)
 
   tab.click("Undo")
@@ -165,6 +164,7 @@ test "a change hands Plain Bob back to the search, and Undo brings the real one 
     ("Dodging", "2112345665434-dodging-0-home-method"),
     ("Weave again", "2112345665434-calm-1-home-method"),
     ("Repeat as a method", "2112345665434-calm-0-home"),
+    ("Tenor behind", "2112345665434-calm-0-home-tenor-method"),
     ("Plain Hunt", "1234566543211-calm-0-home-method"),
     ("up", "211234566543-calm-0-home-method"),
   )
@@ -182,4 +182,94 @@ test "Plain Bob outlasts a tap on a bell or a knot, and a click on the texture t
   draw(tab, [(3, 5)])
   tab.click("Calm")
   expect rows(tab) == real
+}
+
+const is_behind = "The tenor is behind, so every row ends in 6."
+
+fn all_end_in_six(tab: BrowserTab) -> Bool { rows(tab).all(row => row.ends_with("6")) }
+
+test "the tenor is behind once its switch is on, in a plait and in its course" {
+  tab = open_tab("/?plait=12345543211-flowing-0-home")
+  expect not tab.is_checked(tenor_switch) and said(tab).size == 2 and not all_end_in_six(tab)
+  tab.click(tenor_switch)
+  expect rows(tab).size == 11 and all_end_in_six(tab) and tab.count(css(".added, .repeat")) == 0
+  expect said(tab) == [
+    "It’s home in the starting order at row 11.",
+    "No order is repeated along the way.",
+    is_behind,
+  ]
+
+  tab.click(method_switch)
+  expect rows(tab).size == 41 and all_end_in_six(tab) and tab.count(css(".repeat")) == 0
+  expect said(tab)[2].starts_with("It has 4 leads") and said(tab)[3] == is_behind
+}
+
+test "the switch is off at first, and a texture, an example, a method and Clear leave it on" {
+  tab = open_tab("/")
+  expect not tab.is_checked(tenor_switch)
+  for control in ["Ring each new line", tenor_switch, "Stubborn"] { tab.click(control) }
+  expect rows(tab).size == 16 and rows(tab).last() == "123456" and tab.count(css(".repeat")) == 11
+  for control in ["Calm", method_switch, method_switch, "Clear"] {
+    tab.click(control)
+    expect tab.is_checked(tenor_switch) and all_end_in_six(tab) and said(tab).has(is_behind)
+  }
+}
+
+test "a link, a reload, Undo and Redo all bring back the tenor's switch and the same rows" {
+  tab = open_tab("/?plait=12345543211-flowing-0-home-tenor{each("", "-method")}")
+  tab.click("Dodging")
+  first_weave = rows(tab)
+  tab.click("Weave again")
+  behind = rows(tab)
+  expect behind != first_weave and all_end_in_six(tab)
+  friend = open_copied_link(tab)
+  expect rows(friend) == behind and friend.is_checked(tenor_switch)
+
+  tab.click(tenor_switch)
+  free = rows(tab)
+  tab.click("Undo")
+  expect rows(tab) == behind and tab.is_checked(tenor_switch)
+  tab.click("Redo")
+  expect rows(tab) == free and free != behind and not tab.is_checked(tenor_switch)
+  tab.click("Undo")
+  wait(1s)
+  tab.reload()
+  expect rows(tab) == behind and tab.is_checked(tenor_switch)
+}
+
+test "a line that needs the last place is kept, and the verdict says that the tenor gave way" {
+  (code, tenor_path, remark) = each(
+    (
+      "1234566543211-calm-0-home",
+      "6666655666666",
+      "2 of the 13 rows, since your line goes to the last place.",
+    ),
+    ("6543-flowing-0-home", "6543456", "5 of the 7 rows, since your line moves it."),
+  )
+  tab = open_tab("/?plait={code}")
+  bell = Int(code[0]) - '0'
+  line = knotted_path(tab, bell)
+  tab.click(tenor_switch)
+  expect knotted_path(tab, bell) == line and tab.count(css(".slip")) == 0
+  expect written_path(tab, 6).map(place => "{place}").join("") == tenor_path
+  expect said(tab)[2..] == ["The tenor isn’t last in {remark}"]
+}
+
+test "a line that's only drawn in the last place, and snapped short of it, leaves the tenor behind" {
+  tab = open_tab("/?plait=1166-flowing-0-home-tenor")
+  expect all_end_in_six(tab) and said(tab).has(is_behind)
+}
+
+test "Plain Bob's link opens with the tenor's switch off, and picking it turns that off and says so" {
+  linked = open_tab("/?plait=2112345665434-calm-0-home-method-x.16.x.16.x.16.x.16.x.16.x.12")
+  expect written_path(linked, 2).map(place => "{place}").join("") == longest_line
+  expect not linked.is_checked(tenor_switch)
+
+  tab = open_tab("/?plait=123-calm-0-home-tenor", browser: "other")
+  before = rows(tab)
+  for control in ["Ring each new line", "Plain Bob"] { tab.click(control) }
+  expect rows(tab) == rows(linked) and not tab.is_checked(tenor_switch)
+  expect tab.is_visible("Plain Bob moves all six bells, so “Tenor behind” is now off.")
+  tab.click("Undo")
+  expect rows(tab) == before and tab.is_checked(tenor_switch) and tab.is_disabled("Undo")
 }

@@ -136,7 +136,10 @@ pub fn Design.shortened(self) -> Drawing {
   @drawing[..max(@drawing.size - 1, 0)]
 }
 
-const variations_to_try = 6
+// Five bells have fewer weaves, so more of the variations come out the same.
+fn Design.variations_to_try(self) -> Int {
+  if @options.is_tenor_behind { 12 } else { 6 }
+}
 
 // The same line with another weave around it that's no worse, if a few tries can find one.
 pub fn Design.rewoven(self) -> Design? {
@@ -156,7 +159,7 @@ pub fn Design.rewoven(self) -> Design? {
 
   plait = @plait()
   var variation = @options.variation
-  for _ in 0..variations_to_try {
+  for _ in 0..@variations_to_try() {
     variation = variation +% 1
     other = @revised(@drawing, Options { ..@options, variation })
     rival = other.plait()

@@ -33,6 +33,11 @@ view Story() {
     "The art is to set out from 1 2 3 4 5 6, never ring the same order twice, and arrive back where "
     "you began. Ringers don’t learn the rows. They learn the line that their own bell draws through them."
   </p>
+  <p>
+    "Turn on “Tenor behind”, and the deepest bell, the tenor, rings last in each row like a "
+    "drumbeat, while the other five change in front of it. Your line still comes first, so the "
+    "tenor gives way if you draw into the last place, or move bell 6 itself."
+  </p>
 }
 
 view Leads() {

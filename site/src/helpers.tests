@@ -1,5 +1,5 @@
 // Ways for the page tests to read the page. They work out the sheet's layout for themselves.
-import test_tabs { BrowserTab, css }
+import test_tabs { BrowserTab, css, open_tab }
 
 pub fn rows(tab: BrowserTab) -> List<Text> {
   tab.texts(css(".figures")).map(text => text.replace(" ", ""))
@@ -51,6 +51,14 @@ pub fn knotted_path(tab: BrowserTab, bell: Int) -> List<Int> {
 pub fn said(tab: BrowserTab) -> List<Text> { tab.texts(css(".verdict p")) }
 
 pub const method_switch = "Repeat as a method"
+pub const tenor_switch = "Tenor behind"
+
+// Copies the page's link, and opens it in another browser.
+pub fn open_copied_link(tab: BrowserTab) -> BrowserTab {
+  tab.click("Copy link")
+  (_, query) = (tab.copied() else panic("nothing was copied")).cut('?')
+  open_tab("/?{query else panic("the link has no query")}", browser: "friend")
+}
 
 // Bell 2's line through the whole of Plain Bob, which is as long as a line can be.
 pub const longest_line = "2112345665434321123456656543211234565665432112343456654321122"

@@ -1,5 +1,7 @@
 import test_tabs { BrowserTab, css, open_blank_tab, open_tab, wait }
-import ./helpers { begin_stroke, draw, lanes, longest_line, method_switch, rows, x_of, y_of }
+import ./helpers {
+  begin_stroke, draw, lanes, longest_line, method_switch, rows, tenor_switch, x_of, y_of,
+}
 
 data Listener { has_sound: Bool = true }
 
@@ -35,6 +37,22 @@ test "Plain Bob is rung in 366 blows" {
   for control in ["Ring each new line", "Plain Bob", "Ring it"] { tab.click(control) }
   wait(100s)
   expect heard().size == 366 and heard() == rows(tab).join("")
+}
+
+test "with the tenor behind, every sixth blow is bell 6" {
+  tab = open_tab("/?plait=12345543211-flowing-0-home-tenor")
+  tab.click("Ring it")
+  wait(20s)
+  expect heard().size == 66 and heard().bytes.chunks(6).all(row => row[5] == '6')
+}
+
+test "turning the tenor's switch off stops the bells, even if no row changes" {
+  tab = open_tab("/?plait={each("12345543211", "666")}-dodging-0-home-tenor")
+  tab.click("Ring it")
+  wait(600ms)
+  tab.click(tenor_switch)
+  wait(3s)
+  expect tab.is_visible("Ring it") and heard() == "123"
 }
 
 test "all 361 rows of the longest course are rung" {
@@ -118,7 +136,9 @@ test "a change that's undone before the next blow has still stopped the ringing"
   tab = open_tab("/")
   tab.click("Ring it")
   wait(600ms)
-  tab.click(each("Clear", "Calm", "Weave again", "Add rows to get home", method_switch))
+  tab.click(
+    each("Clear", "Calm", "Weave again", "Add rows to get home", method_switch, tenor_switch)
+  )
   tab.click("Undo")
   expect tab.is_visible("Ring it") and tab.count(css(".bead")) == 0
   wait(3s)

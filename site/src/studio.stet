@@ -47,7 +47,14 @@ pub fn open(design: Design) {
 
 pub fn set_drawing(drawing: Drawing) { change_to(with_drawing(drawing)) }
 
-pub fn pick(example: Example) { change_to(example.applied_to(@current)) }
+pub fn pick(example: Example) {
+  picked = example.applied_to(@current)
+  if @current.options.is_tenor_behind and not picked.options.is_tenor_behind {
+    toasts.show("{example.label} moves all six bells, so “Tenor behind” is now off.")
+  }
+
+  change_to(picked)
+}
 
 pub fn clear() { set_drawing([]) }
 
@@ -55,6 +62,10 @@ pub fn set_texture(texture: Texture) { set_options(Options { ..@current.options,
 
 pub fn set_brings_home(brings_home: Bool) {
   set_options(Options { ..@current.options, brings_home })
+}
+
+pub fn set_is_tenor_behind(is_tenor_behind: Bool) {
+  set_options(Options { ..@current.options, is_tenor_behind })
 }
 
 pub fn set_is_method(is_method: Bool) {

@@ -1,18 +1,21 @@
 // What the page says about a plait, in words.
 import ./design { Design }
 import ./plait { Plait }
+import ./row { last_place, tenor }
 
 pub type Mood = good | flawed | neutral
 
 pub data Remark { mood: Mood, text: Text }
 
 pub fn remarks(design: Design, plait: Plait) -> List<Remark> {
-  if design.drawing.size <= 1 {
-    return [Remark { mood: :neutral, text: "There’s nothing to weave until a line is drawn." }]
+  var found: List<Remark> = if design.drawing.size <= 1 {
+    [Remark { mood: :neutral, text: "There’s nothing to weave until a line is drawn." }]
+  } else {
+    [on_finish(design, plait), on_repeats(plait)]
   }
 
-  var found: List<Remark> = [on_finish(design, plait), on_repeats(plait)]
   if design.lead_length() is some(length) { found.push(on_leads(plait, length)) }
+  if design.options.is_tenor_behind { found.push(on_tenor(design, plait)) }
   slip_count = design.slips().size
   if slip_count > 0 { found.push(on_slips(slip_count)) }
   found
@@ -60,6 +63,20 @@ fn on_leads(course: Plait, length: Int) -> Remark {
   Remark {
     mood: :neutral,
     text: "It has {leads} of {changes}. In place notation, the lead is {notation}",
+  }
+}
+
+// This goes by the rows and not by the switch, since the line can be in the tenor's way.
+fn on_tenor(design: Design, plait: Plait) -> Remark {
+  count = plait.rows.count(row => row.bells[last_place] != tenor)
+  if count == 0 {
+    return Remark { mood: :good, text: "The tenor is behind, so every row ends in {tenor}." }
+  }
+
+  reason = if design.bell() == tenor { "moves it" } else { "goes to the last place" }
+  Remark {
+    mood: :flawed,
+    text: "The tenor isn’t last in {count} of the {plait.rows.size} rows, since your line {reason}.",
   }
 }
 
