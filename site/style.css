@@ -67,8 +67,9 @@ h2 { margin: 0; font: 1.35rem var(--font-heading) }
 .edit-buttons { display: flex; gap: 0.5rem }
 .edit-buttons button, .segmented button { flex: 1 }
 .segmented { display: flex; width: auto }
+.open-drawer { display: none }
 
-.settings section { display: grid; gap: 0.6rem }
+.settings section, .drawer section { display: grid; gap: 0.6rem }
 .pace { display: grid; grid-template-columns: minmax(0, 1fr) auto; align-items: center; gap: 0.75rem }
 
 .examples { display: grid; gap: 0.1rem; margin-inline: -0.5rem }
@@ -144,27 +145,57 @@ h2 { margin: 0; font: 1.35rem var(--font-heading) }
 
 @media (max-width: 47rem) {
   .page {
-    grid-template: "intro" "switch" "loom" "outcome" "settings" / minmax(0, 32rem);
+    grid-template: "intro" "switch" "loom" "outcome" / minmax(0, 32rem);
     gap: 1.25rem;
     padding: 0.75rem 0.5rem 6rem;
   }
 
   /* A course can be ten screens long, so its verdict comes first. */
-  .page.method { grid-template-areas: "intro" "switch" "outcome" "loom" "settings" }
+  .page.method { grid-template-areas: "intro" "switch" "outcome" "loom" }
 
   .desk { display: contents }
   .intro { grid-area: intro }
   .method-switch { grid-area: switch }
   .outcome { grid-area: outcome }
-  .intro, .method-switch, .outcome, .settings { padding-inline: 0.5rem }
+  .intro, .method-switch, .outcome { padding-inline: 0.5rem }
   h1 { margin-bottom: 0.5rem; font-size: 1.7rem }
   h1 em { display: inline }
+
+  /* The settings move to a drawer. Labels go under their icons, to make room for its button. */
+  .settings { display: none }
+  .toolbar { grid-template-columns: minmax(auto, 16rem) auto auto; gap: 0.25rem; padding-inline: 0.5rem }
+  .edit-buttons { gap: 0.25rem }
+
+  .toolbar button:not(.ring) {
+    display: flex;
+    flex-direction: column;
+    gap: 0.15rem;
+    min-width: clamp(2.75rem, 14vw, 4rem);
+    padding: 0 0.2rem;
+    font-size: 0.72rem;
+    line-height: 1;
+  }
+
+  .toolbar button:not(.ring) svg { width: 1.1rem; height: 1.1rem }
 }
 
-@media (max-width: 23.5rem) {
-  .edit-buttons span { position: absolute; width: 1px; overflow: hidden; clip-path: inset(50%) }
-  .edit-buttons button { width: 2.75rem }
+.drawer { display: flex; flex-direction: column; gap: 0; max-height: 85dvh; padding: 0 }
+.drawer::backdrop { background: #0006; backdrop-filter: none }
+.drawer-body { display: grid; gap: 1rem; padding: 1rem; overflow-y: auto; overscroll-behavior: contain }
+.drawer h2 { font-size: 1.15rem }
+.drawer .examples { grid-template-columns: 1fr 1fr }
+.drawer .examples button { gap: 0.5rem }
+
+.drawer footer {
+  display: grid;
+  grid-template-columns: 1fr auto;
+  gap: 0.5rem;
+  margin: 0;
+  padding: 0.6rem 0.5rem;
+  box-shadow: 0 -1px var(--rule);
 }
+
+.drawer footer button { height: 2.75rem }
 
 .help { width: min(38rem, 100% - 1.5rem); max-width: none }
 .help header { display: flex; align-items: center; justify-content: space-between }

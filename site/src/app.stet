@@ -1,8 +1,8 @@
 import site
 import widgets/toasts
 import ./controls {
-  EditButtons, Examples, MethodSwitch, RingButton, ShareButton, SoundSettings, Verdict,
-  WeaveSettings,
+  EditButtons, MethodSwitch, RingButton, Settings, SettingsButton, SettingsDrawer, ShareButton,
+  Verdict,
 }
 import ./help { HelpButton }
 import ./keys
@@ -15,6 +15,8 @@ const config = site.Config { base: "./" }
 with Speaker = WebAudio {}
 
 view Page() {
+  var is_drawer_open = false
+
   <main
     class="page dark"
     class.method={studio.current.is_method()}
@@ -27,7 +29,11 @@ view Page() {
           "Drag down from any bell to draw its path. The page weaves the other five around it, and rings the result."
         </p>
       </header>
-      <div class="toolbar"><RingButton/><EditButtons/></div>
+      <div class="toolbar">
+        <RingButton/>
+        <EditButtons/>
+        <SettingsButton on.open={@is_drawer_open = true}/>
+      </div>
       <div class="method-switch"><MethodSwitch/></div>
       <div class="outcome">
         <Verdict/>
@@ -35,11 +41,8 @@ view Page() {
       </div>
     </div>
     <Loom/>
-    <div class="settings">
-      <Examples/>
-      <WeaveSettings/>
-      <SoundSettings/>
-    </div>
+    <div class="settings"><Settings/></div>
+    if @is_drawer_open { <SettingsDrawer on.close={@is_drawer_open = false}/> }
     <toasts.ToastList/>
   </main>
 }

@@ -1,5 +1,6 @@
 // The buttons and settings around the sheet.
 import icons { Icon }
+import widgets/dialog
 import ./examples { Example }
 import ./ringing
 import ./sharing
@@ -58,7 +59,31 @@ pub view Verdict() {
   </div>
 }
 
-pub view Examples() {
+pub view SettingsButton(on.open) {
+  <button class="open-drawer" aria-haspopup="dialog" on.click={on.open()}>
+    <Icon name={icons.sliders_horizontal}/><span>"Settings"</span>
+  </button>
+}
+
+// A phone has no room for the settings beside the course, so they open over it. That covers the
+// toolbar, so there's a button here for listening again. An example closes it, to show its plait.
+pub view SettingsDrawer(on.close) {
+  <dialog.Sheet side={:bottom} class="drawer" aria-label="Settings" on.close={on.close()}>
+    <div class="drawer-body"><Settings on.pick={on.close()}/></div>
+    <footer>
+      <RingButton/>
+      <button on.click={on.close()}><Icon name={icons.x}/>"Close"</button>
+    </footer>
+  </dialog.Sheet>
+}
+
+pub view Settings(on.pick) {
+  <Examples on.pick={on.pick()}/>
+  <WeaveSettings/>
+  <SoundSettings/>
+}
+
+view Examples(on.pick) {
   <section>
     <h2>"Lines to try"</h2>
     <div class="examples">
@@ -70,6 +95,7 @@ pub view Examples() {
           on.click={
             studio.pick(example)
             ringing.ring_new_line()
+            on.pick()
           }
         >
           <svg
@@ -86,7 +112,7 @@ pub view Examples() {
   </section>
 }
 
-pub view WeaveSettings() {
+view WeaveSettings() {
   live options = studio.current.options
 
   <section>
@@ -116,7 +142,7 @@ pub view WeaveSettings() {
   </section>
 }
 
-pub view SoundSettings() {
+view SoundSettings() {
   <section>
     <h2>"The sound"</h2>
     <div class="segmented" role="group" aria-label="Bells">
