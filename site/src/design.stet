@@ -136,9 +136,9 @@ pub fn Design.shortened(self) -> Drawing {
   @drawing[..max(@drawing.size - 1, 0)]
 }
 
-// Five bells have fewer weaves, so more of the variations come out the same.
+// With two bells held there are fewer weaves, so more of the variations come out the same.
 fn Design.variations_to_try(self) -> Int {
-  if @options.is_tenor_behind { 12 } else { 6 }
+  if @options.holds_two_bells(@bell()) { 12 } else { 6 }
 }
 
 // The same line with another weave around it that's no worse, if a few tries can find one.
@@ -229,4 +229,10 @@ test "weaving a method again gives up no lead, even where some variations would"
   for i, design in designs {
     if design.rewoven() is some(other) { expect other.plait().rows.size >= sizes[i] }
   }
+}
+
+test "a method on the tenor's own line is the same course whether or not the tenor is behind" {
+  drawing: Drawing = List.filled(30, 5) + [4, 3, 4, 5]
+  free = Design { drawing, form: :searched_lead }
+  expect free.revised(drawing, Options { is_tenor_behind: true }).plait() == free.plait()
 }

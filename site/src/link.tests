@@ -34,7 +34,7 @@ test "links to methods go on opening the same rows" {
 
 test "links with the tenor behind go on opening the same rows" {
   set_time_limit(2m)
-  expect (fingerprint("-tenor"), fingerprint("-tenor-method")) == (323_439_815, 344_760_562)
+  expect (fingerprint("-tenor"), fingerprint("-tenor-method")) == (323_439_815, 950_428_868)
 }
 
 test "a link's lead is rung as it's given, and is written back the same" {

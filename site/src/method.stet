@@ -15,11 +15,11 @@ const narrowing = 4
 const heat_count = 4
 
 // How many partial weaves the first heat keeps. A step of a line allows at most seven changes, so
-// for up to five rows that's all of them. With the tenor behind, there are a fifth as many starts,
-// and repeats are harder to avoid, so the time that's saved goes to keeping more.
+// for up to five rows that's all of them. With two bells held there are a fifth as many starts,
+// and the time that's saved goes to keeping more.
 fn first_width(line: Line, options: Options) -> Int {
   if line.places.size <= 5 { return 7.pow(4) }
-  max(2, 128 / line.places.size) * (if options.is_tenor_behind { 5 } else { 1 })
+  max(2, 128 / line.places.size) * (if options.holds_two_bells(line.bell()) { 5 } else { 1 })
 }
 
 // What a course is judged by, most important first. Less is better.

@@ -7,16 +7,16 @@ import random
 import ./line { Line }
 import ./orders { order_after, order_count, rounds_order }
 import ./plait { Plait }
-import ./row { Change }
+import ./row { Bell, Change, tenor }
 import ./texture { Texture }
 
 // Six changes can bring any order back to rounds. The other two leave room to step around a repeat.
 pub const max_added_rows = 8
 
 // A short line has few ways home, so it takes more tries to hit on the best. They cost little.
-// The same goes for any line with the tenor behind, which leaves a sixth of the orders.
+// The same goes for any line when two bells are held.
 fn max_attempts(line: Line, options: Options) -> Int {
-  max(8, 128 / line.places.size) * (if options.is_tenor_behind { 3 } else { 1 })
+  max(8, 128 / line.places.size) * (if options.holds_two_bells(line.bell()) { 3 } else { 1 })
 }
 
 pub data Options {
@@ -31,6 +31,12 @@ pub data Options {
 
   // Whether bell 6 rings last wherever the line lets it.
   is_tenor_behind: Bool = false,
+}
+
+// Holding the tenor as well as the drawn bell leaves a fifth of the orders. A good weave is then
+// harder to find, and each try costs less, so the searches work harder.
+pub fn Options.holds_two_bells(self, drawn_bell: Bell?) -> Bool {
+  @is_tenor_behind and drawn_bell != tenor
 }
 
 pub fn weave(line: Line, options: Options) -> Plait {
