@@ -92,6 +92,20 @@ pub fn Design.plait(self) -> Plait {
     result.rows[result.rows.size - 1].bells == [1, 2, 3, 4, 5, 6]
   }
 
+  // With the tenor behind, every row ends in 6, unless the line is in the way.
+  claim if @options.is_tenor_behind
+      and (@drawing.is_empty() or snap(@drawing).leaves_tenor_last()) {
+    every row in result.rows { row.bells[5] == 6 }
+  }
+
+  // Another bell's line moves it by one place, in just the rows where that line is last. This
+  // leaves out a method's later leads, which have to make the first one's changes.
+  claim if @options.is_tenor_behind and not @drawing.is_empty() and @drawing[0] != 5 {
+    every i in 0..(if @is_method() { @drawing.size } else { result.rows.size }) {
+      result.rows[i].bells[if snap(@drawing).places.get(i) == 5 { 4 } else { 5 }] == 6
+    }
+  }
+
   line = if @drawing.is_empty() { snap([0]) } else { snap(@drawing) }
   match @form {
     :once => search.weave(line, @options)

@@ -29,6 +29,11 @@ pub fn Line.fits(self, lead: [Change]) -> Bool {
   true
 }
 
+// Another bell's line never goes to the last place, or bell 6's own never leaves it.
+pub spec fn Line.leaves_tenor_last(self) -> Bool {
+  every place in @places { (place == 5) == (@places[0] == 5) }
+}
+
 // Where a tenor that's kept behind rings in a row, which may be past the line's end. The line is
 // never bent for it, so it's as near to last as the line lets it be.
 pub fn Line.tenor_place(self, row: Int) -> Place {

@@ -13,12 +13,18 @@ pub type Plait { pub readonly rows: List<Row> }
   claim @rows.size >= 1 and @rows[0] == rounds and @rows[0].bells == [1, 2, 3, 4, 5, 6]
   claim every i in 1..@rows.size { moves_one_place_at_most(@rows[i - 1], @rows[i]) }
 
+// In this many rows from the top, bell 6 is as near to last as the line lets it be.
+pub spec fn Plait.keeps_tenor_behind(self, line: Line, row_count: Int) -> Bool {
+  every i in 0..row_count { @rows[i].bells[line.tenor_place(i)] == 6 }
+}
+
 // Rings the proposed changes, which may go on past the end of the line. One that's missing, or that
 // would pull the bell off its line or the tenor from behind, is replaced. So no mistake in a search
 // can break a rule.
 pub fn Plait.along(line: Line, proposed: [Change], is_tenor_behind: Bool = false) -> Plait {
   claim result.rows.size == max(line.places.size, proposed.size + 1)
   claim every i, place in line.places { result.rows[i].bells[place] == line.bell() }
+  claim if is_tenor_behind { result.keeps_tenor_behind(line, result.rows.size) }
 
   var rows: List<Row> = [rounds]
   for i in 1..max(line.places.size, proposed.size + 1) {
@@ -67,6 +73,10 @@ pub fn Plait.course(line: Line, lead: [Change], is_tenor_behind: Bool = false) -
   claim result.rows.size >= line.places.size
   claim every i, place in line.places { result.rows[i].bells[place] == line.bell() }
   claim if lead.is_empty() { result.rows.size == 1 } else { result.is_course(lead.size) }
+  claim if is_tenor_behind { result.keeps_tenor_behind(line, line.places.size) }
+  claim if is_tenor_behind and line.leaves_tenor_last() {
+    every row in result.rows { row.bells[5] == 6 }
+  }
 
   Plait.along(line, lead, is_tenor_behind).repeated()
 }
@@ -76,6 +86,9 @@ pub fn Plait.course(line: Line, lead: [Change], is_tenor_behind: Bool = false) -
 pub fn Plait.repeated(self) -> Plait {
   claim result.rows.size >= @rows.size and every i, row in @rows { result.rows[i] == row }
   claim if @rows.size == 1 { result.rows.size == 1 } else { result.is_course(@rows.size - 1) }
+  claim if (every row in @rows { row.bells[5] == 6 }) {
+    every row in result.rows { row.bells[5] == 6 }
+  }
 
   length = @rows.size - 1
   if length == 0 { return self }

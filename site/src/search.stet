@@ -42,6 +42,7 @@ pub fn Options.holds_two_bells(self, drawn_bell: Bell?) -> Bool {
 pub fn weave(line: Line, options: Options) -> Plait {
   claim every i, place in line.places { result.rows[i].bells[place] == line.bell() }
   claim adds_rows_fairly(result, line, options.brings_home)
+  claim if options.is_tenor_behind { result.keeps_tenor_behind(line, result.rows.size) }
 
   accept(line, propose(line, options), options)
 }
@@ -60,6 +61,7 @@ fn accept(line: Line, proposed: [Change], options: Options) -> Plait {
   spec whole = Plait.along(line, proposed, options.is_tenor_behind)
   claim adds_rows_fairly(result, line, options.brings_home)
   claim every i, place in line.places { result.rows[i].bells[place] == line.bell() }
+  claim if options.is_tenor_behind { result.keeps_tenor_behind(line, result.rows.size) }
   claim if adds_rows_fairly(whole, line, options.brings_home) { result == whole }
 
   plait = Plait.along(line, proposed, options.is_tenor_behind)
