@@ -255,6 +255,15 @@ test "a line that needs the last place is kept, and the verdict says that the te
   expect said(tab)[2..] == ["The tenor isn’t last in {remark}"]
 }
 
+test "in a method, the verdict counts the tenor's rows through the whole course" {
+  (line, tenor_path) = each(("45654", "6656665666566656"), ("56", "65"))
+  tab = open_tab("/?plait={line}-flowing-0-home-tenor-method")
+  expect written_path(tab, 6).map(place => "{place}").join("") == "{tenor_path}6"
+  count = tenor_path.bytes.count(place => place == '5')
+  expect said(tab)[3]
+    .starts_with("The tenor isn’t last in {count} of the {tenor_path.size + 1} rows")
+}
+
 test "a line that's only drawn in the last place, and snapped short of it, leaves the tenor behind" {
   tab = open_tab("/?plait=1166-flowing-0-home-tenor")
   expect all_end_in_six(tab) and said(tab).has(is_behind)
