@@ -26,7 +26,7 @@ It's written in Stet, whose pages are experimental. It has been tried only in Ch
 The switch is off at first. With it on:
 
 - **Bell 6 rings last in each row,** in added rows and through a method's whole course too, unless the line is in its way. The verdict says that the tenor is behind.
-- **The search has the same preferences,** and so does "Weave again". Five bells have fewer orders, so repeats come sooner and some courses have fewer leads.
+- **The search has the same preferences,** and so does "Weave again". Five bells have fewer orders, so repeats come sooner and some courses have fewer leads. Each try costs less, so the search makes more of them.
 - **Flipping it is one step for Undo,** and stops the ringing. Drawing, a texture, "Repeat as a method", "Clear" and every example but "Plain Bob" leave it on.
 - **Links, reloads, Undo and Redo** keep the switch and the rows. Links from before there was a switch open the same rows, with it off.
 
@@ -50,7 +50,7 @@ With "Repeat as a method" on:
 - **The search judges the whole course:** fewest repeats, then most leads, then the texture. It finds the best for a line of up to five rows, and may miss it for a longer one. "Weave again" never gives more repeats or fewer leads.
 - **The whole course is shown and rung.** Each lead's end is ruled off and numbered, and repeats are marked across leads. The verdict gives the number of leads and the lead's place notation. On a phone, it and the switch come before the course.
 - **Only the first lead is drawn on.** Once the line has two rows, a stroke that starts below its last row changes nothing, and a finger there scrolls.
-- **"Plain Bob" is the real method.** It turns the switch on and sets its own changes. Changing the line, the texture or the switch, or a successful "Weave again", hands the weave back to the search.
+- **"Plain Bob" is the real method.** It turns the switch on and sets its own changes. Changing the line, the texture, this switch or "Tenor behind", or a successful "Weave again", hands the weave back to the search.
 - **Links, reloads, Undo and Redo** keep the switch and the rows. A link whose lead doesn't fit its line is damaged. Links from before there were methods open the same rows, with the switch off.
 
 Where the ticket was open:
@@ -84,8 +84,10 @@ These are **proved**, for every drawing, stroke and setting. A method's whole co
 | The list of snapped rows has just those that were moved, once each. | design.stet |
 | In the plait, the drawn bell is on its snapped line in every drawn row, whatever the search proposes. | plait.stet, design.stet |
 | Outside a method, at most eight rows are added, none with "Add rows to get home" off, and any that are end in 1 2 3 4 5 6. | search.stet, design.stet |
-| If "Weave again" finds a weave, it's a different one around the same line, with no more repeats. In a method, its course is no shorter. Otherwise, if the old one got home, so does the new one, in no more rows. | design.stet |
+| If "Weave again" finds a weave, it's a different one around the same line, with the same switches and no more repeats. In a method, its course is no shorter. Otherwise, if the old one got home, so does the new one, in no more rows. | design.stet |
 | A method's course is a whole number of leads, each as long as the line. Every lead makes the same changes as the one before, and the course stops at the first lead that ends in 1 2 3 4 5 6. With fewer than two drawn rows, it's one row. | plait.stet, design.stet |
+| With "Tenor behind" on, every row ends in 6, in added rows and through a whole course too, if the snapped line is another bell's and never goes to sixth place, or is bell 6's and never leaves it. | plait.stet, design.stet |
+| With it on, and any line of another bell's, bell 6 is fifth in the rows where that line is sixth, and last in all the others. In a method, that's proved of the first lead. | plait.stet, design.stet |
 | Revising the drawing or the weave's settings drops a given lead and leaves the switch alone. A revision that changes neither keeps the lead. | design.stet |
 | A stroke is refused just when it starts below the last row of a method's line that has two or more. | design.stet |
 | A row is found to be a repeat just when an earlier row has its order, apart from the finish. The count of them is exact. | plait.stet |
@@ -100,8 +102,8 @@ These are **proved**, for every drawing, stroke and setting. A method's whole co
 Where the proofs stop:
 
 - They're about the values that the page works out, and not about what it shows or sounds, or which handler calls what. They don't say that a call can't panic.
-- The search itself isn't proved. Its answer is **checked on every weave**: a change that would pull the bell off its line is replaced, and added rows that break their rule are left off. It's proved that added rows which keep the rule are kept. That the search finds a way home, and never needs correcting, is only tested.
-- That a given lead fits its line is **checked whenever a design is made**.
+- The search itself isn't proved. Its answer is **checked on every weave**: a change that would pull the bell off its line, or the tenor from behind, is replaced, and added rows that break their rule are left off. It's proved that added rows which keep the rule are kept. That the search finds a way home, and never needs correcting, is only tested.
+- That a given lead fits its line, and has "Tenor behind" off, is **checked whenever a design is made**.
 - The rules for strokes are about the rows as they were drawn. Snapping comes afterward, so a reshaping can still shift the snapped line below it, and any edit can shift rows above it that were already snapped.
 
 The rest is **only tested**:
@@ -109,13 +111,15 @@ The rest is **only tested**:
 - **Which place a stroke gives each row that it crosses,** against a model on generated scribbles. Turning the pointer's position into a point on the sheet, and filling the gap below a line's end, have hand-picked cases.
 - **How good the search is.** With "Add rows to get home" on, it gets every line of up to seven rows home with no repeat, in as few rows as any weave could, in each texture's first weave. With it off, it matched a search of every weave on 120 short lines. It also brought 30 long lines home with no repeats. It's brief, though. On a very cramped line it can leave a repeat that another weave would avoid, and on a longer line it can add a row too many, as it does on one of the 22,326 first weaves of eight rows. "Weave again" may then do better.
 - **How good the search for a lead is.** For every line of up to five rows, in each texture, it matches a model that rings every possible lead. Of 30 wandering lines of 61 rows, none gets a repeat and 26 get six leads, where a far longer search gives 29 of them six. On a long line that lingers it can fall several leads short, and "Weave again" may then do better. Its speed was only measured by hand, at about a tenth of a second in Chromium for 61 rows. "Weave again" runs it up to eight times.
+- **How good both searches are with the tenor behind.** Every line of up to seven rows that can get home with no repeat does, in as few rows as any weave could, and every line of up to five rows gets its best lead. On 150 lines of 6 to 61 rows, tried once by hand, a far longer search found a better lead for about a dozen, all of over 20 rows. At 61 rows in Chromium, flipping the switch took at most 0.15 s with drawing. "Weave again" runs the search up to 14 times, and took at most a quarter of a second.
+- **That the tenor goes straight back** after a line of its own, against a model on generated lines.
 - **That a course has at most six leads,** for each of the 720 rows that a lead can end in, and that a given lead is rung as it's given.
-- **That links go on opening the same rows,** for 300 from before there were methods, and 300 to methods.
-- **That the page matches the plait.** The figures, the strands, the red marks, the "added" labels and the verdict on repeats and getting home are read back for generated drawings, and so are a method's lead numbers and place notation.
+- **That links go on opening the same rows,** for 300 from before there were methods, 300 to methods, and 600 with the tenor behind.
+- **That the page matches the plait.** The figures, the strands, the red marks, the "added" labels and the verdict on repeats and getting home are read back for generated drawings, and so are a method's lead numbers and place notation. What the verdict says of the tenor has hand-picked cases.
 - **That the strikes sent to the speaker are the plait's,** in order and in time, and that a change stops them, under generated runs of button and key presses.
 - **That the real speaker sounds them.** site/test/listen.py records one plait from the built page's audio graph in Chromium, in both voices. It checks by pitch that each beat has the right bell and each rest has none, that the drawn bell is louder, and that nothing clips. It also checks that no bells clash when the sound is slow to start. It renders to memory on a stand-in clock, so it doesn't try a sound card, or a browser's rules about when a page may start to play.
 - **That the address keeps up,** under generated timings of keys.
-- The bells' pitches and fading, the keyboard, touch, Undo, links, Plain Bob and the layout on a phone.
+- The bells' pitches and fading, the keyboard, touch, Undo, links, Plain Bob, and the layout and the settings on a phone.
 
 Nobody has judged the tone by ear.
 
@@ -131,4 +135,4 @@ It's all in site/src, apart from the listening script in site/test.
 | State | studio, ringing, keys, sharing, speaker |
 | Views | app, loom, strands, bells, figures, controls, help |
 
-The page uses Stet's look, icons, dialog, toasts, shortcuts and extra/undo. It leaves extra/data_table, because the rows of figures are part of the picture: they have to stay level with the strands, and mustn't be sorted or paged. It leaves extra/gestures, which gives pans and zooms where a stroke needs every point, and tooltips, since each control's label says what it does.
+The page uses Stet's look, icons, dialog (for the help, and a phone's settings), toasts, shortcuts and extra/undo. It leaves extra/data_table, because the rows of figures are part of the picture: they have to stay level with the strands, and mustn't be sorted or paged. It leaves extra/gestures, which gives pans and zooms where a stroke needs every point, and tooltips, since each control's label says what it does.
