@@ -39,7 +39,7 @@ Where the ticket was open:
 
 ## On a phone
 
-Where the page has one column, "Settings" in the bar at the bottom opens the examples, the textures, "Weave again", the switches and the sound settings, from anywhere in a course. They have their own "Ring it", and stay open until they're closed or an example is picked. The bells are on the first screen when the page opens.
+Where the page has one column, "Settings" in the bar at the bottom opens the examples, the textures, "Tenor behind", "Weave again", "Add rows to get home" and the sound settings, from anywhere in a course. They have their own "Ring it", and stay open until they're closed or an example is picked. The bells are on the first screen when the page opens.
 
 ## Methods
 
