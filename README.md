@@ -81,29 +81,30 @@ These are **proved**, for every drawing, stroke and setting. A method's whole co
 | Every row has each bell exactly once. | row.stet |
 | A plait starts in 1 2 3 4 5 6, and no bell moves more than one place between rows. | plait.stet |
 | Snapping moves a row only if no legal line could keep it along with the rows that were kept above it. A legal drawing isn't changed at all. | line.stet |
-| The list of snapped rows has just those that were moved, once each. | design.stet |
-| In the plait, the drawn bell is on its snapped line in every drawn row, whatever the search proposes. | plait.stet, design.stet |
+| The rows that are counted as snapped are just those that were moved. | design.stet |
+| The drawn bell is on its snapped line in every drawn row, whatever the search proposes. | plait.stet, design.stet |
 | Outside a method, at most eight rows are added, none with "Add rows to get home" off, and any that are end in 1 2 3 4 5 6. | search.stet, design.stet |
 | If "Weave again" finds a weave, it's a different one around the same line, with the same switches and no more repeats. In a method, its course is no shorter. Otherwise, if the old one got home, so does the new one, in no more rows. | design.stet |
 | A method's course is a whole number of leads, each as long as the line. Every lead makes the same changes as the one before, and the course stops at the first lead that ends in 1 2 3 4 5 6. With fewer than two drawn rows, it's one row. | plait.stet, design.stet |
-| With "Tenor behind" on, every row ends in 6, in added rows and through a whole course too, if the snapped line is another bell's and never goes to sixth place, or is bell 6's and never leaves it. | plait.stet, design.stet |
-| With it on, and any line of another bell's, bell 6 is fifth in the rows where that line is sixth, and last in all the others. In a method, that's proved of the first lead. | plait.stet, design.stet |
-| Revising the drawing or the weave's settings drops a given lead and leaves the switch alone. A revision that changes neither keeps the lead. | design.stet |
-| A stroke is refused just when it starts below the last row of a method's line that has two or more. | design.stet |
-| A row is found to be a repeat just when an earlier row has its order, apart from the finish. The count of them is exact. | plait.stet |
-| A stroke moves no drawn row that's above its highest point or below its lowest, each taken to the nearest row. | stroke.stet |
+| With "Tenor behind" on, every row ends in 6, unless the snapped line puts another bell in sixth place or takes bell 6 out of it. That includes added rows and a method's whole course. | plait.stet, design.stet |
+| With "Tenor behind" on, bell 6 is fifth where another bell's line is sixth, and last in that plait's other rows. In a method, this covers just the first lead. If the line ends in sixth place, the tenor can be anywhere in the later ones. | plait.stet, design.stet |
+| Changing the drawing or the weave's settings leaves "Repeat as a method" as it is, and hands a given lead, such as Plain Bob's, back to the search. An edit that changes nothing keeps that lead. | design.stet |
+| A stroke can start anywhere, except below the first lead of a method whose line has two or more rows. | design.stet |
+| A row counts as a repeat just when an earlier row has its order, except for 1 2 3 4 5 6 in the last row. The count of repeats is exact. | plait.stet |
+| A stroke moves only the drawn rows that it reaches, to the nearest row. It may rub out others, as the next rule says. | stroke.stet |
 | Only a stroke from a bell or from the line's last row can rub rows out, and the line then ends where the pen is lifted. | stroke.stet |
 | A line that's pulled down from a bell starts in that bell's place. A stroke that starts and ends at the bells leaves a line of two or more rows as it was. | stroke.stet |
 | An arrow key adds or removes one drawn row at the end, if there's room, and leaves the rest. A row that it adds is one step the way it points from the snapped line's end, or straight down at the edge. | design.stet |
 | A row that an arrow key adds is never snapped, and the snapped line above it doesn't move. | line.stet, design.stet |
 | The list of blows to ring is the plait's rows, in order. | score.stet |
-| A blow is booked at least nine tenths of its gap after the one before, and at most a second ahead, whatever the audio clock does. It's left out only if keeping time would put it further ahead than that. | speaker.stet |
+| Within one ringing, the time between two blows is never cut by more than a tenth, whatever the audio clock does. No blow is booked more than a second ahead, and one is left out only if keeping time would need that. | speaker.stet |
 
 Where the proofs stop:
 
 - They're about the values that the page works out, and not about what it shows or sounds, or which handler calls what. They don't say that a call can't panic.
-- The search itself isn't proved. Its answer is **checked on every weave**: a change that would pull the bell off its line, or the tenor from behind, is replaced, and added rows that break their rule are left off. It's proved that added rows which keep the rule are kept. That the search finds a way home, and never needs correcting, is only tested.
+- The search itself isn't proved. Its answer is **checked on every weave**: a change that would pull the bell off its line, or the tenor from behind, is replaced, and added rows that break their rule are left off. It's proved that added rows which keep the rule are kept. That the search finds a way home, avoids repeats and never needs correcting is only tested, and so is that "Weave again" finds anything.
 - That a given lead fits its line, and has "Tenor behind" off, is **checked whenever a design is made**.
+- That the beat is even is only tested. The rule for blows doesn't space a tapped bell, or a ringing's first blow, from what came before. So if the sound is behind, a new ringing can overlap one that was just stopped.
 - The rules for strokes are about the rows as they were drawn. Snapping comes afterward, so a reshaping can still shift the snapped line below it, and any edit can shift rows above it that were already snapped.
 
 The rest is **only tested**:
@@ -111,7 +112,7 @@ The rest is **only tested**:
 - **Which place a stroke gives each row that it crosses,** against a model on generated scribbles. Turning the pointer's position into a point on the sheet, and filling the gap below a line's end, have hand-picked cases.
 - **How good the search is.** With "Add rows to get home" on, it gets every line of up to seven rows home with no repeat, in as few rows as any weave could, in each texture's first weave. With it off, it matched a search of every weave on 120 short lines. It also brought 30 long lines home with no repeats. It's brief, though. On a very cramped line it can leave a repeat that another weave would avoid, and on a longer line it can add a row too many, as it does on one of the 22,326 first weaves of eight rows. "Weave again" may then do better.
 - **How good the search for a lead is.** For every line of up to five rows, in each texture, it matches a model that rings every possible lead. Of 30 wandering lines of 61 rows, none gets a repeat and 26 get six leads, where a far longer search gives 29 of them six. On a long line that lingers it can fall several leads short, and "Weave again" may then do better. Its speed was only measured by hand, at about a tenth of a second in Chromium for 61 rows. "Weave again" runs it up to eight times.
-- **How good both searches are with the tenor behind.** Every line of up to seven rows that can get home with no repeat does, in as few rows as any weave could, and every line of up to five rows gets its best lead. On 150 lines of 6 to 61 rows, tried once by hand, a far longer search found a better lead for about a dozen, all of over 20 rows. At 61 rows in Chromium, flipping the switch took at most 0.15 s with drawing. "Weave again" runs the search up to 14 times, and took at most a quarter of a second.
+- **How good both searches are with the tenor behind.** Every line of up to seven rows that can get home with no repeat does, in as few rows as any weave could, and every line of up to five rows gets its best lead. On 150 lines of 6 to 61 rows, tried once by hand, a far longer search found a better lead for about a dozen. The page's search can fall a lead short on a line of just 12 rows, and leave needless repeats on one of 15 (see REVIEWS.md). At 61 rows in Chromium, flipping the switch took at most 0.15 s with drawing. "Weave again" runs the search up to 14 times, and took at most a quarter of a second.
 - **That the tenor goes straight back** after a line of its own, against a model on generated lines.
 - **That a course has at most six leads,** for each of the 720 rows that a lead can end in, and that a given lead is rung as it's given.
 - **That links go on opening the same rows,** for 300 from before there were methods, 300 to methods, and 600 with the tenor behind.
