@@ -17,10 +17,6 @@ It's written in Stet, whose pages are experimental. It has been tried only in Ch
     stet test --scripts    # also listens to the built page, which needs Python 3.10
     stet release           # writes the site to site/dist
 
-## Open questions
-
-- **Should "Tenor behind" ever bend a line?** The ticket has bell 6 last in each row, and the brief says that a drawn path is changed only where it moves more than one place. Both can't hold for a line that goes to sixth place, or for a line of bell 6's that leaves it. The first screen's line, "Plain Hunt" and "Treble Bob" all go there. For now the line wins, and the tenor gives way as described below.
-
 ## Tenor behind
 
 The switch is off at first. With it on:
@@ -29,12 +25,12 @@ The switch is off at first. With it on:
 - **The search has the same preferences,** and so does "Weave again". Five bells have fewer orders, so repeats come sooner and some courses have fewer leads. Each try costs less, so the search makes more of them.
 - **Flipping it is one step for Undo,** and stops the ringing. Drawing, a texture, "Repeat as a method", "Clear" and every example but "Plain Bob" leave it on.
 - **Links, reloads, Undo and Redo** keep the switch and the rows. Links from before there was a switch open the same rows, with it off.
+- **The line is never changed for the tenor's sake.** In just the rows where another bell's line is in sixth place, the tenor rings fifth. If the line is bell 6's own, the tenor follows it, and in any added rows goes straight back. The verdict then says in how many rows the tenor isn't last, and why.
+- **"Plain Bob" needs all six bells,** so picking it turns "Tenor behind" off, in the same step for Undo, and says so. Turning it on again hands the weave back to the search.
 
 Where the ticket was open:
 
-- **The line is never changed for the tenor's sake.** In just the rows where another bell's line is in sixth place, the tenor rings fifth. If the line is bell 6's own, the tenor follows it, and in any added rows goes straight back. The verdict then says in how many rows the tenor isn't last, and why.
 - In a method, every lead makes the same changes, so the tenor gives way at the same rows of each. If the line ends with the tenor out of last place, the tenor takes over other bells' paths in the later leads.
-- "Plain Bob" needs all six bells, so picking it turns "Tenor behind" off, in the same step for Undo, and says so. Turning it on again hands the weave back to the search.
 - A link has `-tenor` before any `-method`, as in `?plait=123-calm-0-home-tenor-method`. One that also gives a lead is damaged.
 
 ## On a phone
