@@ -1,6 +1,7 @@
 // What a finger does on the sheet: it draws, taps, scrolls or zooms.
-import test_tabs { BrowserTab, css, open_blank_tab }
-import ./helpers { draw, knotted_path, lanes, x_of, y_of }
+import random
+import test_tabs { BrowserTab, css, open_blank_tab, wait }
+import ./helpers { draw, knotted_path, lanes, rows, x_of, y_of }
 
 with test_tabs
 
@@ -37,7 +38,8 @@ test "a swipe that starts away from the line scrolls the page, where a mouse wou
   // Fourteen rows are 300 pixels.
   expect touch(tab, [(2, 19), (2, 5)]) > 100.0 and is_untouched(tab)
   draw(tab, [(2, 19), (2, 17)])
-  expect line(tab, 2) == "23456654543211232224322"
+  wait(1s)
+  expect tab.address() == "/?plait=23456654543211232224322-flowing-0-home"
 }
 
 test "a pinch that starts away from the line leaves the plait alone" {
@@ -57,4 +59,60 @@ test "a finger draws from a bell, a knot and the end circle, and taps, and the p
   expect touch(tab, [(3, 3), (2, 3)]) == 0.0 and line(tab, 1) == "12221"
   expect touch(tab, [(1, 5), (2, 6)]) == 0.0 and line(tab, 1) == "122212"
   expect touch(tab, [(2, 9)]) == 0.0 and line(tab, 1) == "122212222"
+}
+
+// How far a point is from straight lines between the knots, in the sheet's units.
+fn distance_from(knots: [Int], x: F64, y: F64) -> F64 {
+  var least = 1000.0
+  for row in 1..knots.size {
+    (from_x, from_y) = (x - x_of(knots[row - 1]), y - y_of(row))
+    (run, fall) = (x_of(knots[row]) - x_of(knots[row - 1]), 27.0)
+    share = ((from_x * run + from_y * fall) / (run * run + fall * fall)).clamp(0.0, 1.0)
+    least = min(least, (from_x - share * run).hypot(from_y - share * fall))
+  }
+
+  least
+}
+
+// Gives the rows that a gesture left, and takes it back.
+fn undone(tab: BrowserTab) -> List<Text> {
+  shown = rows(tab)
+  if tab.is_enabled("Undo") { tab.press("ctrl+z") }
+  shown
+}
+
+// The second line is snapped, and has added rows. The third is a method.
+test "wherever a finger comes down, it draws as a mouse does, or scrolls and changes nothing" {
+  set_time_limit(3m)
+  code =
+    each("{first_line}-flowing-0-home", "1166661155-calm-0-home", "6543456543-calm-0-home-method")
+  tab = open_with_touch("/?plait={code}")
+  (before, knots) = (rows(tab), knotted_path(tab, Int(code[0]) - '0'))
+  lowest_row = knots.size + (if code.ends_with("method") { 0 } else { 3 })
+  var dice = random.new(1), stroke_count = 0, swipe_count = 0
+  while min(stroke_count, swipe_count) < 8 {
+    (x, y) = (4.0 + 280.0 * dice.float(), 10.0 + y_of(lowest_row) * dice.float())
+    distance = if y < y_of(1) + 13.5 { 0.0 } else { distance_from(knots, x, y) }
+
+    // Half a place is 24 units, and the curve strays up to four from the straight lines.
+    if 20.0 < distance < 28.0 { continue }
+    (to_x, to_y) = (x + 60.0 * dice.float() - 30.0, if y < 150.0 { y + 90.0 } else { y - 90.0 })
+    tab.finger_down(lanes, x, y)
+    top = tab.bounding_box(lanes).y
+    tab.finger_move(lanes, to_x, to_y)
+    tab.finger_up()
+    expect (tab.bounding_box(lanes).y != top) == (distance > 24.0)
+    if distance > 24.0 {
+      expect rows(tab) == before and tab.is_visible("Ring it") and tab.is_disabled("Undo")
+      swipe_count += 1
+    } else {
+      by_finger = undone(tab)
+      tab.point_at(lanes, x, y)
+      tab.pointer_down()
+      tab.point_at(lanes, to_x, to_y)
+      tab.pointer_up()
+      expect undone(tab) == by_finger
+      stroke_count += 1
+    }
+  }
 }
