@@ -14,7 +14,7 @@ It's written in Stet, whose pages are experimental. It has been tried only in Ch
     stet run --watch       # serves it at http://127.0.0.1:8080
     stet prove             # proves the claims
     stet test              # runs the tests, some of them in Chromium
-    stet test --scripts    # also listens to the built page, which needs Python 3.10
+    stet test --scripts    # also listens to and touches the built page, which needs Python 3.10
     stet release           # writes the site to site/dist
 
 ## Tenor behind
@@ -36,6 +36,15 @@ Where the ticket was open:
 ## On a phone
 
 Where the page has one column, "Settings" in the bar at the bottom opens the examples, the textures, "Tenor behind", "Weave again", "Add rows to get home" and the sound settings, from anywhere in a course. They have their own "Ring it", and stay open until they're closed or an example is picked. The bells are on the first screen when the page opens.
+
+**A finger draws only if it comes down on the bells, on the first row, or within half a place's width of the line,** its end circle included. Anywhere else, a drag scrolls and a pinch zooms, and neither changes the plait or starts or stops the bells. A tap works as a click does. On an empty sheet a finger draws anywhere, as a mouse or a stylus always does.
+
+Where the ticket was open:
+
+- The distance is measured from the middle of the line as it's shown, after snapping. Added rows aren't part of the line.
+- The sheet counts as empty for as long as it shows its invitation, which is until the line has two rows.
+- The first finger decides. If it's drawing, a second is ignored. If it isn't, a second makes a pinch, even on the line.
+- Away from the line, a finger that stops the page from gliding isn't a tap.
 
 ## Methods
 
@@ -106,6 +115,7 @@ Where the proofs stop:
 The rest is **only tested**:
 
 - **Which place a stroke gives each row that it crosses,** against a model on generated scribbles. Turning the pointer's position into a point on the sheet, and filling the gap below a line's end, have hand-picked cases.
+- **Whether a finger draws or scrolls,** from random points of three plaits, and against a model on generated lines. site/test/fingers.py checks on the built page that a pinch zooms, and that a stylus draws. All of it is emulated, and no real phone or stylus has been tried.
 - **How good the search is.** With "Add rows to get home" on, it gets every line of up to seven rows home with no repeat, in as few rows as any weave could, in each texture's first weave. With it off, it matched a search of every weave on 120 short lines. It also brought 30 long lines home with no repeats. It's brief, though. On a very cramped line it can leave a repeat that another weave would avoid, and on a longer line it can add a row too many, as it does on one of the 22,326 first weaves of eight rows. "Weave again" may then do better.
 - **How good the search for a lead is.** For every line of up to five rows, in each texture, it matches a model that rings every possible lead. Of 30 wandering lines of 61 rows, none gets a repeat and 26 get six leads, where a far longer search gives 29 of them six. On a long line that lingers it can fall several leads short, and "Weave again" may then do better. Its speed was only measured by hand, at about a tenth of a second in Chromium for 61 rows. "Weave again" runs it up to eight times.
 - **How good both searches are with the tenor behind.** Every line of up to seven rows that can get home with no repeat does, in as few rows as any weave could, and every line of up to five rows gets its best lead. On 150 lines of 6 to 61 rows, tried once by hand, a far longer search found a better lead for about a dozen. The page's search can fall a lead short on a line of just 12 rows, and leave needless repeats on one of 15 (see REVIEWS.md). At 61 rows in Chromium, flipping the switch took at most 0.15 s with drawing. "Weave again" runs the search up to 14 times, and took at most a quarter of a second.
@@ -116,13 +126,13 @@ The rest is **only tested**:
 - **That the strikes sent to the speaker are the plait's,** in order and in time, and that a change stops them, under generated runs of button and key presses.
 - **That the real speaker sounds them.** site/test/listen.py records one plait from the built page's audio graph in Chromium, in both voices. It checks by pitch that each beat has the right bell and each rest has none, that the drawn bell is louder, and that nothing clips. It also checks that no bells clash when the sound is slow to start. It renders to memory on a stand-in clock, so it doesn't try a sound card, or a browser's rules about when a page may start to play.
 - **That the address keeps up,** under generated timings of keys.
-- The bells' pitches and fading, the keyboard, touch, Undo, links, Plain Bob, and the layout and the settings on a phone.
+- The bells' pitches and fading, the keyboard, Undo, links, Plain Bob, and the layout and the settings on a phone.
 
 Nobody has judged the tone by ear.
 
 ## The code
 
-It's all in site/src, apart from the listening script in site/test.
+It's all in site/src, apart from the scripts in site/test.
 
 | | |
 |-|-|

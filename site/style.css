@@ -222,7 +222,7 @@ h2 { margin: 0; font: 1.35rem var(--font-heading) }
   margin: 0 0 calc(10 * var(--unit)) calc(32 * var(--unit));
   overflow: visible;
   cursor: crosshair;
-  touch-action: none;
+  touch-action: manipulation;
 }
 
 .lanes:focus { outline: none }
@@ -231,7 +231,7 @@ h2 { margin: 0; font: 1.35rem var(--font-heading) }
 /* Shapes come and go during a stroke, so the pointer must hold on to the sheet itself. */
 .lanes * { pointer-events: none }
 
-/* This covers the sheet below a method's first lead, so that a finger there scrolls. */
+/* This covers the sheet below a method's first lead, where no pointer draws. */
 .later-leads { position: absolute; inset: calc(var(--from) * var(--unit)) 0 0 }
 
 .lanes path { stroke-linecap: round; stroke-linejoin: round }

@@ -21,6 +21,8 @@ view Page() {
     class="page dark"
     class.method={studio.current.is_method()}
     on.keydown={keys.press_anywhere(event)}
+    // The browser scrolls and zooms with any finger or stylus, except during a stroke.
+    on.touchmove={if studio.is_pen_down { event.prevent_default() }}
   >
     <div class="desk">
       <header class="intro">

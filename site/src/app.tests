@@ -175,6 +175,7 @@ test "the help opens and closes, and keys that are pressed in it leave the line 
   tab.click("How it works")
   expect tab.is_visible("Rub out the last row") and tab.is_visible("Leads and methods")
   expect tab.has_text(css(".help"), "Turn on “Tenor behind”")
+  expect tab.has_text(css(".help"), "within half a place’s width of the line")
   tab.press("3")
   tab.click("Close")
   expect not tab.is_visible("Rub out the last row") and rows(tab) == before

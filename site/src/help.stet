@@ -67,7 +67,11 @@ view Instructions() {
     <li>
       "Drag the circle at the end to make the line longer or shorter, or tap below it to add a straight run."
     </li>
-    <li>"On a touch screen, scroll by the figures at the side."</li>
+    <li>
+      "A finger draws only if it comes down on the bells, on the first row, or within half a place’s "
+      "width of the line, its end circle included. Anywhere else, a drag scrolls, a pinch zooms, and "
+      "a tap works as a click does. On an empty sheet, a finger draws anywhere."
+    </li>
     <li>
       "In a method, only the first lead is drawn on. Below it, a tap adds nothing and a finger scrolls."
     </li>

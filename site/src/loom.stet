@@ -21,6 +21,20 @@ fn point_of(event: PointerEvent) -> Point {
   sheet.point_at(event.x * scale, event.y * scale)
 }
 
+fn start_stroke(event: PointerEvent) {
+  if event.touch {
+    is_first = browser.event_of(event.handle)?.as<browser.PointerEvent>()?.is_primary == true
+    studio.put_finger_down(event.id, point_of(event), is_first)
+  } else if event.button == 0 {
+    studio.put_pen_down(event.id, point_of(event))
+  }
+}
+
+// A touch can't be canceled if the page is still gliding after a swipe. It only stops the page.
+fn ignore_end_of_glide(touch: browser.Event?) {
+  if touch?.cancelable == false { studio.drop_tap() }
+}
+
 fn finish_stroke(event: PointerEvent) {
   match studio.lift_pen(event.id) {
     // The window stays where it is, since the next stroke may go on from here.
@@ -45,7 +59,7 @@ action hold_sheet_still() {
 
 // A long press or a Ctrl-click would open a menu, which swallows the end of the stroke.
 fn keep_menu_shut(event: PointerEvent) {
-  if not studio.ink.is_empty() { event.prevent_default() }
+  if studio.is_pressed { event.prevent_default() }
 }
 
 pub view Loom() {
@@ -65,10 +79,11 @@ pub view Loom() {
       role="application"
       aria-label="The sheet. Press 1 to 6 to start a bell’s line, and the arrow keys to draw it."
       on.keydown={keys.press_on_sheet(event)}
-      on.pointerdown={if event.button == 0 { studio.put_pen_down(event.id, point_of(event)) }}
+      on.pointerdown={start_stroke(event)}
       on.pointermove={studio.move_pen(event.id, point_of(event))}
       on.pointerup={finish_stroke(event)}
       on.pointercancel={studio.lose_pen(event.id)}
+      on.touchstart={ignore_end_of_glide(browser.event_of(event.handle))}
       on.contextmenu={keep_menu_shut(event)}
     >
       for row in 1..@open_rows { <path class="pegs" d={sheet.pegs(row)}/> }

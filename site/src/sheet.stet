@@ -9,6 +9,9 @@ const row_height = 27
 // The bells hang above the first row.
 const first_row_y = 84
 
+// Trying a curve at this many points in each row finds its distance to well under a pixel.
+const steps_in_a_row = 16
+
 pub const width = bell_count * lane_width
 
 pub fn x_of(place: Place) -> Int { place * lane_width + lane_width / 2 }
@@ -44,14 +47,63 @@ pub fn pegs(row: Int) -> Text {
 pub fn strand(path: [Place], first: Int, last: Int) -> Text {
   var curve = "M {x_of(path[first])} {y_of(first)}"
   for row in first..last {
-    (from_x, to_x) = (x_of(path[row]), x_of(path[row + 1]))
-    (leave_x, leave_y) = tangent(path, row)
-    (arrive_x, arrive_y) = tangent(path, row + 1)
-    curve.add(" C {from_x + leave_x} {y_of(row) + leave_y}")
-    curve.add(" {to_x - arrive_x} {y_of(row + 1) - arrive_y} {to_x} {y_of(row + 1)}")
+    curve.add(" C")
+    for (x, y) in bezier(path, row)[1..] { curve.add(" {x} {y}") }
   }
 
   curve
+}
+
+// The four points that shape a strand's curve from this row to the next.
+fn bezier(path: [Place], row: Int) -> List<(Int, Int)> {
+  (from_x, from_y) = (x_of(path[row]), y_of(row))
+  (to_x, to_y) = (x_of(path[row + 1]), y_of(row + 1))
+  (leave_x, leave_y) = tangent(path, row)
+  (arrive_x, arrive_y) = tangent(path, row + 1)
+  [
+    (from_x, from_y),
+    (from_x + leave_x, from_y + leave_y),
+    (to_x - arrive_x, to_y - arrive_y),
+    (to_x, to_y),
+  ]
+}
+
+// Where that curve is, after a share of the way from this row to the next.
+fn along_strand(path: [Place], row: Int, share: F64) -> Point {
+  rest = 1.0 - share
+  weights = [
+    rest * rest * rest,
+    3.0 * rest * rest * share,
+    3.0 * rest * share * share,
+    share * share * share,
+  ]
+  var x = 0.0, y = 0.0
+  for i, (control_x, control_y) in bezier(path, row) {
+    x += weights[i] * F64(control_x)
+    y += weights[i] * F64(control_y)
+  }
+
+  point_at(x, y)
+}
+
+// Whether two points are within half a place's width of each other, in any direction.
+pub fn are_near(a: Point, b: Point) -> Bool {
+  across = a.across - b.across
+  down = (a.down - b.down) * F64(row_height) / F64(lane_width)
+  (across * across + down * down).sqrt() <= 0.5
+}
+
+// A swipe can look just like a stroke, so only where a finger comes down says whether it draws.
+// It does from the bells, the first row or the line, and from anywhere until there's a line.
+pub fn lets_finger_draw(line: [Place], start: Point) -> Bool {
+  if line.size <= 1 or start.row() == 0 { return true }
+  for row in 0..line.size - 1 {
+    for step in 0..=steps_in_a_row {
+      if are_near(start, along_strand(line, row, F64(step) / F64(steps_in_a_row))) { return true }
+    }
+  }
+
+  false
 }
 
 // A bell that's running across the row keeps its slant, and any other points straight down.

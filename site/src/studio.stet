@@ -5,15 +5,21 @@ import ./design { Design, welcome }
 import ./examples { Example }
 import ./row { Bell }
 import ./search { Options }
+import ./sheet
 import ./stroke { Drawing, Point, Stroke }
 import ./texture { Texture }
 
 // A stroke that's under way, and the pointer that's making it.
 data Pen { pointer_id: Int, stroke: Stroke }
 
+// A finger that came down where it can't draw. It may be about to scroll or zoom, so nothing comes
+// of it unless it's lifted where it is.
+data Tap { pointer_id: Int, point: Point }
+
 pub var current: Design = welcome
 var history = undo.History<Design>.new()
 var pen: Pen? = none
+var tap: Tap? = none
 
 pub live plait = @current.plait()
 pub live can_undo = @history.can_undo()
@@ -26,6 +32,8 @@ pub live draft = if @pen is some(pen) {
   @current
 }
 
+pub live is_pen_down = @pen is not none
+pub live is_pressed = @is_pen_down or @tap is not none
 pub live is_redrawing = @draft != @current
 pub live bell = @draft.bell()
 pub live line = @draft.line()
@@ -100,13 +108,33 @@ pub fn put_pen_down(pointer_id: Int, point: Point) {
   @pen = Pen { pointer_id, stroke: Stroke(point) }
 }
 
+// A finger that joins another makes a pinch, unless the first is drawing.
+pub fn put_finger_down(pointer_id: Int, point: Point, is_first: Bool) {
+  drop_tap()
+  if not is_first { return }
+  if sheet.lets_finger_draw(@line, point) {
+    put_pen_down(pointer_id, point)
+  } else if @pen is none {
+    @tap = Tap { pointer_id, point }
+  }
+}
+
 pub fn move_pen(pointer_id: Int, point: Point) {
+  if @tap is some(tap) and tap.pointer_id == pointer_id and not sheet.are_near(tap.point, point) {
+    drop_tap()
+  }
+
   if edit @pen is some(pen) and pen.pointer_id == pointer_id { pen.stroke.move_to(point) }
 }
 
 pub type Gesture = drew | tapped(Bell) | nothing
 
 pub fn lift_pen(pointer_id: Int) -> Gesture {
+  if @tap is some(tap) and tap.pointer_id == pointer_id {
+    put_pen_down(pointer_id, tap.point)
+    drop_tap()
+  }
+
   Pen { pointer_id: owner, stroke } = @pen else return :nothing
   if owner != pointer_id { return :nothing }
   is_changed = @is_redrawing
@@ -117,7 +145,13 @@ pub fn lift_pen(pointer_id: Int) -> Gesture {
 
 // The browser has taken the pointer away, so its stroke is forgotten.
 pub fn lose_pen(pointer_id: Int) {
-  if @pen?.pointer_id == pointer_id { drop_pen() }
+  if @pen?.pointer_id == pointer_id { @pen = none }
+  if @tap?.pointer_id == pointer_id { drop_tap() }
 }
 
-pub fn drop_pen() { @pen = none }
+pub fn drop_pen() {
+  @pen = none
+  drop_tap()
+}
+
+pub fn drop_tap() { @tap = none }

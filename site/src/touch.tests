@@ -2,6 +2,9 @@
 import random
 import test_tabs { BrowserTab, css, open_blank_tab, wait }
 import ./helpers { draw, knotted_path, lanes, rows, x_of, y_of }
+import ./line { snap }
+import ./sheet
+import ./stroke { Drawing }
 
 with test_tabs
 
@@ -61,6 +64,30 @@ test "a finger draws from a bell, a knot and the end circle, and taps, and the p
   expect touch(tab, [(2, 9)]) == 0.0 and line(tab, 1) == "122212222"
 }
 
+test "a swipe or a pinch doesn't stop the bells, or show a line while the finger is down" {
+  tab = open_with_touch("/")
+  tab.tap("Ring it")
+  tab.finger_down(lanes, x_of(6), y_of(19))
+  expect line(tab, 2) == first_line and tab.count(css(".whole")) == 6
+  if each(false, true) { tab.finger_down(lanes, x_of(2), y_of(12), finger: 2) }
+  tab.finger_move(lanes, x_of(6), y_of(23))
+  tab.finger_up()
+  expect line(tab, 2) == first_line and tab.is_visible("Stop") and tab.is_disabled("Undo")
+}
+
+test "two fingers that are lifted where they came down aren't a tap" {
+  tab = open_with_touch("/")
+  tab.finger_down(lanes, x_of(1), y_of(6))
+  tab.finger_down(lanes, x_of(6), y_of(12), finger: 2)
+  for finger in each([1, 2], [2, 1]) { tab.finger_up(finger: finger) }
+  expect is_untouched(tab)
+}
+
+test "until there's a line, a finger draws anywhere" {
+  tab = open_with_touch("/?plait={each("", "5")}-flowing-0-home")
+  expect touch(tab, [(5, 5), (4, 6)]) == 0.0 and line(tab, 5) == "555554"
+}
+
 // How far a point is from straight lines between the knots, in the sheet's units.
 fn distance_from(knots: [Int], x: F64, y: F64) -> F64 {
   var least = 1000.0
@@ -83,7 +110,7 @@ fn undone(tab: BrowserTab) -> List<Text> {
 
 // The second line is snapped, and has added rows. The third is a method.
 test "wherever a finger comes down, it draws as a mouse does, or scrolls and changes nothing" {
-  set_time_limit(3m)
+  set_time_limit(5m)
   code =
     each("{first_line}-flowing-0-home", "1166661155-calm-0-home", "6543456543-calm-0-home-method")
   tab = open_with_touch("/?plait={code}")
@@ -97,11 +124,12 @@ test "wherever a finger comes down, it draws as a mouse does, or scrolls and cha
     // Half a place is 24 units, and the curve strays up to four from the straight lines.
     if 20.0 < distance < 28.0 { continue }
     (to_x, to_y) = (x + 60.0 * dice.float() - 30.0, if y < 150.0 { y + 90.0 } else { y - 90.0 })
+    tab.scroll_by(lanes, 0.0, -1000.0)
     tab.finger_down(lanes, x, y)
     top = tab.bounding_box(lanes).y
     tab.finger_move(lanes, to_x, to_y)
-    tab.finger_up()
     expect (tab.bounding_box(lanes).y != top) == (distance > 24.0)
+    tab.finger_up()
     if distance > 24.0 {
       expect rows(tab) == before and tab.is_visible("Ring it") and tab.is_disabled("Undo")
       swipe_count += 1
@@ -114,5 +142,35 @@ test "wherever a finger comes down, it draws as a mouse does, or scrolls and cha
       expect undone(tab) == by_finger
       stroke_count += 1
     }
+  }
+}
+
+type Across = Int where 0 <= it <= 288
+type Down = Int where -40 <= it <= 40
+
+test "around any line, a finger draws from within half a place, and from no further" (
+  drawing: Drawing,
+  row: u8,
+  across: Across,
+  down: Down,
+) {
+  if drawing.size < 2 { return }
+  places = snap(drawing).places
+  (x, y) = (F64(across), y_of(1 + Int(row) % drawing.size) + F64(down))
+  distance = if y < y_of(1) + 13.5 {
+    0.0
+  } else {
+    distance_from(places.map(place => place + 1), x, y)
+  }
+
+  if 20.0 < distance < 28.0 { return }
+  expect sheet.lets_finger_draw(places, sheet.point_at(x, y)) == (distance < 24.0)
+}
+
+test "the reach is 24 units, beside the line and all round its end" {
+  (x, y) = each((1.0, 0.0), (-1.0, 0.0), (0.0, 1.0), (0.6, 0.8))
+  for (reach, draws) in [(23.9, true), (24.1, false)] {
+    point = sheet.point_at(x_of(3) + reach * x, y_of(4) + reach * y)
+    expect sheet.lets_finger_draw([2, 2, 2, 2], point) == draws
   }
 }
