@@ -35,7 +35,9 @@ Where the ticket was open:
 
 ## On a phone
 
-Where the page has one column, "Settings" in the bar at the bottom opens the examples, the textures, "Tenor behind", "Weave again", "Add rows to get home" and the sound settings, from anywhere in a course. They have their own "Ring it", and stay open until they're closed or an example is picked. The bells are on the first screen when the page opens.
+Where the page has one column, "Settings" in the bar at the bottom opens the examples, the textures, "Tenor behind", "Weave again", "Add rows to get home" and the sound settings, from anywhere in a course. They have their own "Ring it", and stay open until they're closed or an example is picked.
+
+**All six bells show when the page opens,** clear of the bar, for every link, on any phone of at least 320 by 568, upright or sideways. So in one column the verdict comes after the sheet. A method's is also at the end of the settings, with "Copy link" and "How it works", and the "Verdict" button beside its switch opens them there.
 
 **A finger draws only if it comes down on the bells, on the first row, or within half a place's width of the line,** its end circle included. Anywhere else, a drag scrolls and a pinch zooms, and neither changes the plait or starts or stops the bells. A tap works as a click does. On an empty sheet a finger draws anywhere, as a mouse or a stylus always does.
 
@@ -53,7 +55,7 @@ With "Repeat as a method" on:
 - **The drawn rows are one lead.** Every lead makes exactly its changes, and the course stops at the first lead that ends in 1 2 3 4 5 6. That takes at most six leads, or 361 rows. The starting order inside a lead is a repeat. A line of fewer than two rows has nothing to repeat.
 - **No rows are added.** "Add rows to get home" is disabled, and keeps its setting.
 - **The search judges the whole course:** fewest repeats, then most leads, then the texture. It finds the best for a line of up to five rows, and may miss it for a longer one. "Weave again" never gives more repeats or fewer leads.
-- **The whole course is shown and rung.** Each lead's end is ruled off and numbered, and repeats are marked across leads. The verdict gives the number of leads and the lead's place notation. On a phone, it and the switch come before the course.
+- **The whole course is shown and rung.** Each lead's end is ruled off and numbered, and repeats are marked across leads. The verdict gives the number of leads and the lead's place notation.
 - **Only the first lead is drawn on.** Once the line has two rows, a stroke that starts below its last row changes nothing, and a finger there scrolls.
 - **"Plain Bob" is the real method.** It turns the switch on and sets its own changes. Changing the line, the texture, this switch or "Tenor behind", or a successful "Weave again", hands the weave back to the search.
 - **Links, reloads, Undo and Redo** keep the switch and the rows. A link whose lead doesn't fit its line is damaged. Links from before there were methods open the same rows, with the switch off.
@@ -116,6 +118,7 @@ The rest is **only tested**:
 
 - **Which place a stroke gives each row that it crosses,** against a model on generated scribbles. Turning the pointer's position into a point on the sheet, and filling the gap below a line's end, have hand-picked cases.
 - **Whether a finger draws or scrolls,** from random points of three plaits, and against a model on generated lines. site/test/fingers.py checks on the built page that a pinch zooms, and that a stylus draws. All of it is emulated, and no real phone or stylus has been tried.
+- **That the bells show on a phone,** for generated links at a dozen sizes each, from 320 by 568 up.
 - **How good the search is.** With "Add rows to get home" on, it gets every line of up to seven rows home with no repeat, in as few rows as any weave could, in each texture's first weave. With it off, it matched a search of every weave on 120 short lines. It also brought 30 long lines home with no repeats. It's brief, though. On a very cramped line it can leave a repeat that another weave would avoid, and on a longer line it can add a row too many, as it does on one of the 22,326 first weaves of eight rows. "Weave again" may then do better.
 - **How good the search for a lead is.** For every line of up to five rows, in each texture, it matches a model that rings every possible lead. Of 30 wandering lines of 61 rows, none gets a repeat and 26 get six leads, where a far longer search gives 29 of them six. On a long line that lingers it can fall several leads short, and "Weave again" may then do better. Its speed was only measured by hand, at about a tenth of a second in Chromium for 61 rows. "Weave again" runs it up to eight times.
 - **How good both searches are with the tenor behind.** Every line of up to seven rows that can get home with no repeat does, in as few rows as any weave could, and every line of up to five rows gets its best lead. On 150 lines of 6 to 61 rows, tried once by hand, a far longer search found a better lead for about a dozen. The page's search can fall a lead short on a line of just 12 rows, and leave needless repeats on one of 15 (see REVIEWS.md). At 61 rows in Chromium, flipping the switch took at most 0.15 s with drawing. "Weave again" runs the search up to 14 times, and took at most a quarter of a second.

@@ -67,7 +67,7 @@ h2 { margin: 0; font: 1.35rem var(--font-heading) }
 .edit-buttons { display: flex; gap: 0.5rem }
 .edit-buttons button, .segmented button { flex: 1 }
 .segmented { display: flex; width: auto }
-.open-drawer { display: none }
+.open-drawer, .open-verdict { display: none }
 
 .settings section, .drawer section { display: grid; gap: 0.6rem }
 .pace { display: grid; grid-template-columns: minmax(0, 1fr) auto; align-items: center; gap: 0.75rem }
@@ -150,14 +150,13 @@ h2 { margin: 0; font: 1.35rem var(--font-heading) }
     padding: 0.75rem 0.5rem 6rem;
   }
 
-  /* A course can be ten screens long, so its verdict comes first. */
-  .page.method { grid-template-areas: "intro" "switch" "outcome" "loom" }
-
+  /* Nothing above the sheet grows with the plait, so the bells are always on the first screen. */
   .desk { display: contents }
   .intro { grid-area: intro }
-  .method-switch { grid-area: switch }
-  .outcome { grid-area: outcome }
-  .intro, .method-switch, .outcome { padding-inline: 0.5rem }
+  .method-switch { grid-area: switch; display: flex; align-items: center; justify-content: space-between }
+  .open-verdict { display: block; margin-block: -0.5rem }
+  .desk > .outcome { grid-area: outcome }
+  .intro, .method-switch, .desk > .outcome { padding-inline: 0.5rem }
   h1 { margin-bottom: 0.5rem; font-size: 1.7rem }
   h1 em { display: inline }
 
@@ -179,10 +178,16 @@ h2 { margin: 0; font: 1.35rem var(--font-heading) }
   .toolbar button:not(.ring) svg { width: 1.1rem; height: 1.1rem }
 }
 
+/* On a phone that's held sideways, a notice above the toolbar would cover the bells. */
+@media (max-width: 47rem) and (max-height: 28rem) {
+  .toasts { --toasts-inset: 0.5rem 1rem auto auto }
+}
+
 .drawer { display: flex; flex-direction: column; gap: 0; max-height: 85dvh; padding: 0 }
 .drawer::backdrop { background: #0006; backdrop-filter: none }
 .drawer-body { display: grid; gap: 1rem; padding: 1rem; overflow-y: auto; overscroll-behavior: contain }
 .drawer h2 { font-size: 1.15rem }
+.drawer section { scroll-margin-top: 1rem; outline: none }
 .drawer .examples { grid-template-columns: 1fr 1fr }
 .drawer .examples button { gap: 0.5rem }
 

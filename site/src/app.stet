@@ -1,10 +1,9 @@
 import site
 import widgets/toasts
 import ./controls {
-  EditButtons, MethodSwitch, RingButton, Settings, SettingsButton, SettingsDrawer, ShareButton,
-  Verdict,
+  DrawerPart, EditButtons, MethodSwitch, Outcome, RingButton, Settings, SettingsButton,
+  SettingsDrawer, VerdictButton,
 }
-import ./help { HelpButton }
 import ./keys
 import ./loom { Loom }
 import ./speaker { Speaker, WebAudio }
@@ -15,7 +14,8 @@ const config = site.Config { base: "./" }
 with Speaker = WebAudio {}
 
 view Page() {
-  var is_drawer_open = false
+  // The part that a phone's drawer was opened at, while it's open.
+  var drawer: DrawerPart? = none
 
   <main
     class="page dark"
@@ -34,17 +34,19 @@ view Page() {
       <div class="toolbar">
         <RingButton/>
         <EditButtons/>
-        <SettingsButton on.open={@is_drawer_open = true}/>
+        <SettingsButton on.open={@drawer = :settings}/>
       </div>
-      <div class="method-switch"><MethodSwitch/></div>
-      <div class="outcome">
-        <Verdict/>
-        <div class="extras"><ShareButton/><HelpButton/></div>
+      <div class="method-switch">
+        <MethodSwitch/>
+        if studio.current.is_method() { <VerdictButton on.open={@drawer = :verdict}/> }
       </div>
+      <Outcome/>
     </div>
     <Loom/>
     <div class="settings"><Settings/></div>
-    if @is_drawer_open { <SettingsDrawer on.close={@is_drawer_open = false}/> }
+    if @drawer is some(part) {
+      <SettingsDrawer opens_at={part} on.close={@drawer = none}/>
+    }
     <toasts.ToastList/>
   </main>
 }

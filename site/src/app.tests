@@ -137,12 +137,16 @@ test "the shortest and longest courses, and those that have to repeat, keep the 
   check_method(each("12", "2323", "3333333333333333", longest_line), "dodging")
 }
 
-test "the verdict and the switch come before the longest course, or beside its top" {
+test "the switch and the verdict, or its button, come before the longest course or beside its top" {
   set_time_limit(2m)
   tab = open_tab("/?plait={longest_line}-calm-0-home-method")
   for width in [390, 800, 1280] {
     tab.resize(width, 844)
-    for target in [css(".verdict"), role(:switch, method_switch)] {
+    expect tab.is_visible("Verdict") == (width == 390)
+    for target in [
+      if width == 390 { "Verdict" } else { css(".verdict") },
+      role(:switch, method_switch),
+    ] {
       box = tab.bounding_box(target)
       expect box.y > 0.0 and box.y + box.height < 780.0
     }

@@ -2,6 +2,7 @@
 import icons { Icon }
 import widgets/dialog
 import ./examples { Example }
+import ./help { HelpButton }
 import ./ringing
 import ./sharing
 import ./sheet
@@ -42,11 +43,18 @@ pub view MethodSwitch() {
   />
 }
 
-pub view ShareButton() {
+pub view Outcome() {
+  <div class="outcome">
+    <Verdict/>
+    <div class="extras"><ShareButton/><HelpButton/></div>
+  </div>
+}
+
+view ShareButton() {
   <button on.click={sharing.copy_link()}><Icon name={icons.link}/>"Copy link"</button>
 }
 
-pub view Verdict() {
+view Verdict() {
   <div class="verdict" role="status">
     for i, remark in verdict.remarks(studio.current, studio.plait) key i {
       icon = match remark.mood {
@@ -65,11 +73,32 @@ pub view SettingsButton(on.open) {
   </button>
 }
 
+pub view VerdictButton(on.open) {
+  <button class="open-verdict small" aria-haspopup="dialog" on.click={on.open()}>"Verdict"</button>
+}
+
+pub type DrawerPart = settings | verdict
+
 // A phone has no room for the settings beside the course, so they open over it. That covers the
 // toolbar, so there's a button here for listening again. An example closes it, to show its plait.
-pub view SettingsDrawer(on.close) {
+pub view SettingsDrawer(opens_at: DrawerPart, on.close) {
+  task show_verdict {
+    run while opens_at == :verdict
+
+    await next_draw()
+    Window.focus("drawer-verdict")
+    Window.scroll_to("drawer-verdict")
+  }
+
   <dialog.Sheet side={:bottom} class="drawer" aria-label="Settings" on.close={on.close()}>
-    <div class="drawer-body"><Settings on.pick={on.close()}/></div>
+    <div class="drawer-body">
+      <Settings on.pick={on.close()}/>
+      // On the page this follows the course, which can be ten screens long. Here it comes last, so
+      // that no setting moves when it grows.
+      if studio.current.is_method() {
+        <section id="drawer-verdict" tabindex="-1"><h2>"The verdict"</h2><Outcome/></section>
+      }
+    </div>
     <footer>
       <RingButton/>
       <button on.click={on.close()}><Icon name={icons.x}/>"Close"</button>

@@ -1,6 +1,5 @@
 // The sheet on which the line is drawn and the plait is shown.
 import browser
-import page
 import ./bells { Bells }
 import ./figures { Figures }
 import ./keys
@@ -38,23 +37,10 @@ fn ignore_end_of_glide(touch: browser.Event?) {
 fn finish_stroke(event: PointerEvent) {
   match studio.lift_pen(event.id) {
     // The window stays where it is, since the next stroke may go on from here.
-    :drew => {
-      ringing.ring_new_line(should_follow: false)
-      if studio.current.is_method() { hold_sheet_still() }
-    }
+    :drew => ringing.ring_new_line(should_follow: false)
     :tapped(bell) => ringing.toll(bell)
     :nothing => {}
   }
-}
-
-// On a phone a method's verdict is above the sheet, and would shift it by growing or shrinking.
-action hold_sheet_still() {
-  restart if running
-
-  before = page.rect("#sheet") else return
-  await next_draw()
-  after = page.rect("#sheet") else return
-  window.scroll_by(top: after.y - before.y, behavior: :instant)
 }
 
 // A long press or a Ctrl-click would open a menu, which swallows the end of the stroke.

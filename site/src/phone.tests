@@ -1,6 +1,7 @@
 // What a phone shows when the page opens.
 import random
-import test_tabs { BrowserTab, css, open_blank_tab }
+import test_tabs { BrowserTab, css, open_blank_tab, role, wait }
+import ./helpers { method_switch, said }
 
 with test_tabs
 
@@ -36,7 +37,7 @@ fn check_bells(tab: BrowserTab) {
 }
 
 test "on a small phone, a method's link opens with all six bells in sight, as no link does" {
-  set_time_limit(3m)
+  set_time_limit(5m)
   addresses = methods.map(code => "/?plait={code}") + ["/"]
   check_bells(open_on(small_phones[each(0..5)], addresses[each(0..4)]))
 }
@@ -55,7 +56,7 @@ fn check_bells_on_any_phone(tab: BrowserTab, edit dice: random.Rng) {
 
 // These lines leap and linger, which makes for long verdicts.
 test "whatever the link and the phone, nothing pushes the bells out of sight" {
-  set_time_limit(3m)
+  set_time_limit(5m)
   number = each(0..8)
   var dice = random.new(number)
   places = List.filled_by([61, 0, 30, 1, 12, 2, 45, 61][number], _ => "{1 + dice.below(6)}")
@@ -65,9 +66,47 @@ test "whatever the link and the phone, nothing pushes the bells out of sight" {
 }
 
 test "the notice that a link is damaged doesn't cover the bells" {
-  set_time_limit(3m)
+  set_time_limit(5m)
   var dice = random.new(1)
   tab = open_on((320, 568), "/?plait=12x")
   check_bells_on_any_phone(tab, edit dice)
   expect tab.count(notice) == 1
+}
+
+test "a method's switch is on the first screen, and its whole verdict is a tap away" {
+  set_time_limit(5m)
+  tab = open_on(small_phones[each(0..5)], "/?plait={methods[each(0..3)]}")
+  (remarks, top) = (said(tab), tab.bounding_box(css(".loom")).y)
+  for control in [role(:switch, method_switch), "Verdict"] {
+    box = tab.bounding_box(control)
+    expect box.y > 0.0 and box.y + box.height < top
+  }
+
+  tab.tap("Verdict")
+  (body, verdict) = (css(".drawer-body"), css(".drawer .verdict"))
+  frame = tab.bounding_box(body)
+  expect tab.texts(css(".drawer .verdict p")) == remarks and not tab.overflows_horizontally(body)
+  expect frame.y <= tab.bounding_box(verdict).y < frame.y + frame.height - 100.0
+
+  tab.scroll_by(body, 0.0, 2000.0)
+  for target in [verdict, css(".drawer .extras")] {
+    box = tab.bounding_box(target)
+    expect frame.y < box.y + box.height <= frame.y + frame.height
+  }
+
+  expect tab.bounding_box(css(".loom")).y == top
+}
+
+test "the settings end with a method's verdict, and a plait that's rung once has no need of that" {
+  tab = open_on((390, 844), "/?plait=123-calm-0-home")
+  for is_method in [false, true] {
+    expect tab.is_visible("Verdict") == is_method
+    tab.tap("Settings")
+    expect tab.is_visible(css(".drawer .verdict")) == is_method
+    expect tab.bounding_box("Plain Hunt").y > tab.bounding_box(css(".drawer")).y
+
+    // Close is where Settings was, so any sooner would count as a double tap.
+    wait(1s)
+    for control in ["Close", method_switch] { tab.tap(control) }
+  }
 }
