@@ -116,8 +116,7 @@ test "Plain Hunt and Treble Bob give six leads with no repeat, however often the
 test "with the switch off again, Plain Hunt is its own 13 rows" {
   tab = open_tab("/?plait=1234566543211-flowing-0-home-method")
   tab.click(method_switch)
-  expect rows(tab).join(" ")
-    == "123456 214365 241635 426153 462513 645231 654321 563412 536142 351624 315264 132546 123456"
+  expect rows(tab).join(" ") == plain_hunt
 }
 
 test "a method's knots and hollow dots are all in its first lead" {
@@ -281,4 +280,29 @@ test "Plain Bob's link opens with the tenor's switch off, and picking it turns t
   expect tab.is_visible("Plain Bob moves all six bells, so “Tenor behind” is now off.")
   tab.click("Undo")
   expect rows(tab) == before and tab.is_checked(tenor_switch) and tab.is_disabled("Undo")
+}
+
+const plain_hunt =
+  "123456 214365 241635 426153 462513 645231 654321 563412 536142 351624 315264 132546 123456"
+
+test "after Weave again, picking Plain Hunt or clearing and drawing it gives the real one" {
+  tab = open_tab("/?plait=1234566543211-flowing-1-home")
+  expect rows(tab)[1] == "213465"
+  tab.click("Plain Hunt")
+  expect rows(tab).join(" ") == plain_hunt
+  tab.click("Undo")
+  expect rows(tab)[1] == "213465" and tab.is_disabled("Undo")
+
+  tab.click("Clear")
+  draw(tab, [(1, 1), (6, 6), (6, 7), (1, 12), (1, 13)])
+  expect rows(tab).join(" ") == plain_hunt
+  for _ in 0..2 { tab.click("Undo") }
+  expect rows(tab)[1] == "213465" and tab.is_disabled("Undo")
+}
+
+test "an example goes back to the first weave, and keeps the texture and the tenor" {
+  tab = open_tab("/")
+  for control in ["Calm", tenor_switch, "Weave again", "Stubborn"] { tab.click(control) }
+  linked = open_tab("/?plait=3333333333333333-calm-0-home-tenor", browser: "other")
+  expect rows(tab) == rows(linked)
 }
