@@ -306,3 +306,41 @@ test "an example goes back to the first weave, and keeps the texture and the ten
   linked = open_tab("/?plait=3333333333333333-calm-0-home-tenor", browser: "other")
   expect rows(tab) == rows(linked)
 }
+
+// Each is a control's label, or a key. The first five start afresh.
+table Edit | control: Str {
+  clear    | "Clear"
+  hunt     | "Plain Hunt"
+  treble   | "Treble Bob"
+  bob      | "Plain Bob"
+  stubborn | "Stubborn"
+  calm     | "Calm"
+  home     | "Add rows to get home"
+  tenor    | "Tenor behind"
+  method   | "Repeat as a method"
+  new_line | "3"
+  step     | "down"
+  rub_out  | "up"
+}
+
+type Edits = List<Edit> where it.size <= 4
+
+test "whatever is pressed, it's just an example or Clear that goes back to the first weave" (
+  edits: Edits,
+) {
+  set_time_limit(5m)
+  tab = open_tab("/?plait=1234-flowing-7-home")
+  tab.click("Ring each new line")
+  var weave_number: Str = "7"
+  for pressed in edits {
+    if pressed is :new_line | :step | :rub_out {
+      tab.press_in(lanes, pressed.control)
+    } else if tab.is_enabled(pressed.control) {
+      tab.click(pressed.control)
+      if Int(pressed) < 5 { weave_number = "0" }
+    }
+
+    wait(400ms)
+    expect tab.address().split('-').list()[2] == weave_number
+  }
+}

@@ -20,6 +20,17 @@ const plain_bob_lead = "x.16.x.16.x.16.x.16.x.16.x.12"
 
 // What picking the example makes of a design. Plain Bob is a whole method, and the rest are lines.
 pub fn Example.applied_to(self, design: Design) -> Design {
+  // Of what came before, only the texture and the switches have a say in the rows.
+  claim result.options == Options {
+    texture: design.options.texture,
+    brings_home: design.options.brings_home,
+    is_tenor_behind: design.options.is_tenor_behind and self != :plain_bob,
+    variation: 0,
+  }
+
+  claim result.is_method() == (design.is_method() or self == :plain_bob)
+  claim (result.form is :given_lead(_)) == (self == :plain_bob)
+
   if self != :plain_bob { return design.revised(@drawing(), design.options) }
 
   // All six bells change in the real method, so the tenor can't stay behind.
