@@ -17,6 +17,10 @@ It's written in Stet, whose pages are experimental. It has been tried only in Ch
     stet test --scripts    # also listens to and touches the built page, which needs Python 3.10
     stet release           # writes the site to site/dist
 
+## Weave again
+
+- **Picking an example, or "Clear", goes back to the first weave,** in the same step for Undo. That's the one that follows the texture strictly, so in Flowing, "Plain Hunt" is the real one. The texture and the switches carry over. Drawing and the other settings don't go back to it.
+
 ## Tenor behind
 
 The switch is off at first. With it on:
@@ -63,6 +67,7 @@ With "Repeat as a method" on:
 Where the ticket was open:
 
 - The texture is judged over every pair of changes in the course, including those on either side of a lead's end. After "Weave again", chance has a say in it, as it does in any plait.
+- Picking any other example hands a link's lead back to the search, even if it has the same line.
 - Plain Bob outlasts anything that changes nothing, such as a click on the texture that's already chosen.
 - A method's link ends in `-method`. It can go on to give the lead, with dots between the changes, as in `?plait=123-calm-0-home-method-x.16`. That has to fit the snapped line, and is then kept just as Plain Bob's is.
 
@@ -96,6 +101,7 @@ These are **proved**, for every drawing, stroke and setting. A method's whole co
 | With "Tenor behind" on, every row ends in 6, unless the snapped line puts another bell in sixth place or takes bell 6 out of it. That includes added rows and a method's whole course. | plait.stet, design.stet |
 | With "Tenor behind" on, bell 6 is fifth where another bell's line is sixth, and last in that plait's other rows. In a method, this covers just the first lead. If the line ends in sixth place, the tenor can be anywhere in the later ones. | plait.stet, design.stet |
 | Changing the drawing or the weave's settings leaves "Repeat as a method" as it is, and hands a given lead, such as Plain Bob's, back to the search. An edit that changes nothing keeps that lead. | design.stet |
+| An example, or a cleared sheet, goes back to the first weave and keeps the texture and the switches, except that "Plain Bob" turns "Repeat as a method" on and "Tenor behind" off. | examples.stet, design.stet |
 | A stroke can start anywhere, except below the first lead of a method whose line has two or more rows. | design.stet |
 | A row counts as a repeat just when an earlier row has its order, except for 1 2 3 4 5 6 in the last row. The count of repeats is exact. | plait.stet |
 | A stroke moves only the drawn rows that it reaches, to the nearest row. It may rub out others, as the next rule says. | stroke.stet |

@@ -344,3 +344,10 @@ test "whatever is pressed, it's just an example or Clear that goes back to the f
     expect tab.address().split('-').list()[2] == weave_number
   }
 }
+
+test "a stroke keeps the weave's number, even if it starts a new line" {
+  tab = open_tab("/?plait=1234-flowing-7-home")
+  draw(tab, [(3, 1), (5, 3)])
+  wait(1s)
+  expect tab.address() == "/?plait=345-flowing-7-home"
+}

@@ -44,8 +44,18 @@ pub fn Design.revised(self, drawing: Drawing, options: Options) -> Design {
   }
 
   if drawing == @drawing and options == @options { return self }
-  Design { drawing, options, form: if @is_method() { :searched_lead } else { :once } }
+  Design { drawing, options, form: @searched_form() }
 }
+
+// The first weave of a new line, with the same texture and switches.
+pub fn Design.restarted(self, drawing: Drawing) -> Design {
+  claim result.drawing == drawing and result.options == Options { ..@options, variation: 0 }
+  claim result.is_method() == @is_method() and result.form is not :given_lead(_)
+
+  Design { drawing, options: Options { ..@options, variation: 0 }, form: @searched_form() }
+}
+
+fn Design.searched_form(self) -> Form { if @is_method() { :searched_lead } else { :once } }
 
 // The bell whose line is drawn.
 pub fn Design.bell(self) -> Bell? {

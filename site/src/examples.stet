@@ -31,9 +31,10 @@ pub fn Example.applied_to(self, design: Design) -> Design {
   claim result.is_method() == (design.is_method() or self == :plain_bob)
   claim (result.form is :given_lead(_)) == (self == :plain_bob)
 
-  if self != :plain_bob { return design.revised(@drawing(), design.options) }
+  fresh = design.restarted(@drawing())
+  if self != :plain_bob { return fresh }
 
   // All six bells change in the real method, so the tenor can't stay behind.
-  options = Options { ..design.options, is_tenor_behind: false }
-  link.read_method(@drawing(), options, plain_bob_lead) else panic("Plain Bob is mistyped")
+  options = Options { ..fresh.options, is_tenor_behind: false }
+  link.read_method(fresh.drawing, options, plain_bob_lead) else panic("Plain Bob is mistyped")
 }

@@ -15,6 +15,6 @@ test "no example turns a method off, or changes a setting, except that Plain Bob
 ) {
   picked = example.applied_to(design)
   is_tenor_behind = design.options.is_tenor_behind and example != :plain_bob
-  expect picked.options == Options { ..design.options, is_tenor_behind }
+  expect picked.options == Options { ..design.options, is_tenor_behind, variation: 0 }
   expect picked.is_method() == (design.is_method() or example == :plain_bob)
 }

@@ -64,7 +64,7 @@ pub fn pick(example: Example) {
   change_to(picked)
 }
 
-pub fn clear() { set_drawing([]) }
+pub fn clear() { change_to(@current.restarted([])) }
 
 pub fn set_texture(texture: Texture) { set_options(Options { ..@current.options, texture }) }
 
