@@ -366,3 +366,50 @@ test "however the ringing starts, the window follows it, until any kind of input
   wait(7s)
   expect tab.bounding_box(css("[aria-current]")).y > 400.0
 }
+
+// It has 41 rows, which take a minute.
+fn open_course_on_phone(width: Int, height: Int) -> BrowserTab {
+  tab = open_blank_tab()
+  tab.add_touch_screen()
+  tab.resize(width, height)
+  tab.set_frame_rate(2)
+  tab.set_reduced_motion(true)
+  tab.visit("/?plait=12345543211-flowing-0-home-tenor-method")
+  tab
+}
+
+// The pauses keep two taps in one place from counting as a double tap.
+fn tap_all(tab: BrowserTab, controls: [Text]) {
+  for control in controls {
+    wait(1s)
+    tab.tap(control)
+  }
+}
+
+fn is_row_in_sight(tab: BrowserTab) -> Bool {
+  row = tab.bounding_box(css("[aria-current]"))
+  row.y >= 0.0 and row.y + row.height <= tab.bounding_box(css(".toolbar")).y
+}
+
+test "once a phone's settings are closed, the window follows the bells until it's scrolled" {
+  set_time_limit(5m)
+  tab = open_course_on_phone(390, 844)
+  if each(true, false) {
+    tap_all(tab, ["Settings", css(".drawer .ring"), "Close"])
+  } else {
+    tap_all(tab, ["Ring it", "Settings", "Handbells", "Close"])
+  }
+
+  for _ in 0..50 {
+    wait(1s)
+    expect is_row_in_sight(tab)
+  }
+
+  // The finger is on the figures.
+  tab.finger_down(css("[aria-current]"), 300.0, 10.0)
+  tab.finger_move(css("[aria-current]"), 300.0, 150.0)
+  tab.finger_up()
+  top = tab.bounding_box(lanes).y
+  wait(4s)
+  expect tab.bounding_box(lanes).y == top and not is_row_in_sight(tab)
+}
