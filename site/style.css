@@ -155,7 +155,9 @@ h2 { margin: 0; font: 1.35rem var(--font-heading) }
   .intro { grid-area: intro }
   .method-switch { grid-area: switch; display: flex; align-items: center; justify-content: space-between }
   .open-verdict { display: block; margin-block: -0.5rem }
-  .desk > .outcome { grid-area: outcome }
+
+  /* When the sheet grows, the browser mustn't scroll it away to keep the verdict still. */
+  .desk > .outcome { grid-area: outcome; overflow-anchor: none }
   .intro, .method-switch, .desk > .outcome { padding-inline: 0.5rem }
   h1 { margin-bottom: 0.5rem; font-size: 1.7rem }
   h1 em { display: inline }

@@ -246,3 +246,15 @@ test "on a phone, the sheet stays where it is when a longer lead makes the verdi
   expect tab.bounding_box(css(".verdict")).height > height + 20.0
   expect (tab.bounding_box(lanes).y - top).abs() <= 1.0
 }
+
+test "on a phone, the sheet stays where it is when it grows while the verdict is in sight" {
+  tab = open_tab("/?plait=12345-calm-0-home{each("-method", "")}")
+  tab.resize(390, 844)
+  tab.scroll_by(css(".toolbar"), 0.0, 3000.0)
+  begin_stroke(tab, [(5, 5)])
+  top = tab.bounding_box(lanes).y
+  expect top < 0.0 and tab.bounding_box(css(".verdict")).y < 700.0
+  tab.point_at(lanes, x_of(1), y_of(26))
+  tab.pointer_up()
+  expect tab.count(css(".knot")) == 26 and tab.bounding_box(lanes).y == top
+}
