@@ -413,3 +413,65 @@ test "once a phone's settings are closed, the window follows the bells until it'
   wait(4s)
   expect tab.bounding_box(lanes).y == top and not is_row_in_sight(tab)
 }
+
+type Opening = bar_button | drawer_button | new_line | example | space_key
+type Closing = close_button | escape_key | tap_outside
+
+test "however the ringing began and the settings are closed, its row comes into sight and stays" {
+  set_time_limit(5m)
+  (opening, closing) = (Opening.all[each(0..5)], Closing.all[each(0..3)])
+  tab = open_course_on_phone(390, 844)
+  match opening {
+    :bar_button => tap_all(tab, ["Ring it"])
+    :drawer_button => tap_all(tab, ["Settings", css(".drawer .ring"), "Close"])
+    :new_line => draw(tab, [(1, 11), (1, 12)])
+    :example => tap_all(tab, ["Settings", "Plain Bob"])
+    :space_key => tab.press_in(lanes, "space")
+  }
+
+  // Sideways, just a few rows fit.
+  tab.resize(568, 320)
+  tab.scroll_by(css(".toolbar"), 0.0, 3000.0)
+  tap_all(tab, ["Settings"])
+  wait(1s)
+  expect not is_row_in_sight(tab)
+  match closing {
+    :close_button => tab.tap("Close")
+    :escape_key => tab.press("escape")
+    :tap_outside => {
+      tab.finger_down(css(".drawer"), 100.0, -20.0)
+      tab.finger_up()
+    }
+  }
+
+  for _ in 0..6 {
+    expect tab.count(css(".drawer")) == 0 and is_row_in_sight(tab)
+    wait(2s)
+  }
+
+  match (Int(opening) + Int(closing)) % 3 {
+    0 => tab.scroll_by(css(".toolbar"), 0.0, -10.0)
+    1 => tab.tap(css("[aria-current] .figures"))
+    else => tab.press("shift")
+  }
+
+  wait(9s)
+  expect not is_row_in_sight(tab)
+}
+
+test "closing the settings leaves the window alone if the bells are silent, or have just stopped" {
+  set_time_limit(2m)
+  tab = open_course_on_phone(390, 844)
+  tap_all(tab, ["Settings", "Ring each new line", "Close", "Ring it"])
+  tab.scroll_by(css(".toolbar"), 0.0, 400.0)
+  top = tab.bounding_box(lanes).y
+  tap_all(tab, ["Settings"])
+  if each(true, false) {
+    tap_all(tab, [css(".drawer .ring"), "Close"])
+  } else {
+    tap_all(tab, ["Plain Bob"])
+  }
+
+  wait(3s)
+  expect top < -100.0 and tab.bounding_box(lanes).y == top and tab.is_visible("Ring it")
+}
