@@ -39,7 +39,7 @@ Where the ticket was open:
 
 ## On a phone
 
-Where the page has one column, "Settings" in the bar at the bottom opens the examples, the textures, "Tenor behind", "Weave again", "Add rows to get home" and the sound settings, from anywhere in a course. They have their own "Ring it", and stay open until they're closed or an example is picked.
+Where the page has one column, "Settings" in the bar at the bottom opens the examples, the textures, "Tenor behind", "Weave again", "Add rows to get home" and the sound settings, from anywhere in a course. They have their own "Ring it", and stay open until they're closed or an example is picked. Closing them while the bells ring brings the row being rung into sight, however the ringing began, and the window then follows until the next scroll, tap or key.
 
 **All six bells show when the page opens,** clear of the bar, for every link, on any phone of at least 320 by 568, upright or sideways. So in one column the verdict comes after the sheet. A method's is also at the end of the settings, with "Copy link" and "How it works", and the "Verdict" button beside its switch opens them there.
 
@@ -134,6 +134,7 @@ The rest is **only tested**:
 - **That the page matches the plait.** The figures, the strands, the red marks, the "added" labels and the verdict on repeats and getting home are read back for generated drawings, and so are a method's lead numbers and place notation. What the verdict says of the tenor has hand-picked cases.
 - **That the strikes sent to the speaker are the plait's,** in order and in time, and that a change stops them, under generated runs of button and key presses.
 - **That the real speaker sounds them.** site/test/listen.py records one plait from the built page's audio graph in Chromium, in both voices. It checks by pitch that each beat has the right bell and each rest has none, that the drawn bell is louder, and that nothing clips. It also checks that no bells clash when the sound is slow to start. It renders to memory on a stand-in clock, so it doesn't try a sound card, or a browser's rules about when a page may start to play.
+- **That the window follows the bells,** for each way of starting them and of closing a phone's settings.
 - **That the address keeps up,** under generated timings of keys.
 - The bells' pitches and fading, the keyboard, Undo, links, Plain Bob, and the layout and the settings on a phone.
 

@@ -6,6 +6,7 @@ import ./controls {
 }
 import ./keys
 import ./loom { Loom }
+import ./ringing
 import ./speaker { Speaker, WebAudio }
 import ./studio
 
@@ -16,6 +17,11 @@ with Speaker = WebAudio {}
 view Page() {
   // The part that a phone's drawer was opened at, while it's open.
   var drawer: DrawerPart? = none
+
+  fn close_drawer() {
+    @drawer = none
+    ringing.follow_again()
+  }
 
   <main
     class="page dark"
@@ -45,7 +51,7 @@ view Page() {
     <Loom/>
     <div class="settings"><Settings/></div>
     if @drawer is some(part) {
-      <SettingsDrawer opens_at={part} on.close={@drawer = none}/>
+      <SettingsDrawer opens_at={part} on.close={close_drawer()}/>
     }
     <toasts.ToastList/>
   </main>

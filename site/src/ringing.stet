@@ -89,7 +89,6 @@ action ring(pause: Duration) {
     await sleep(due - Clock.monotonic())
     sound(Strike { bell: next.bell, voice: @voice, loudness: loudness_of(next.bell), gap })
     @last_blow = next
-    if @is_following and next.place == 0 { Window.scroll_into_view("row-{next.row}") }
 
     // Timing from when a blow was due keeps small delays from adding up. After a long one, the
     // bells carry on from now, and don't rush to catch up.
@@ -108,6 +107,16 @@ task stop_at_a_change {
 
   stop()
 }
+
+// `ring` can't do this itself, since an action's scrolling is ignored once the button that started
+// it has gone, as the one in a phone's settings does.
+task follow_the_bells {
+  run while @is_following and @being_rung == studio.draft and @blow?.row is some(row)
+
+  Window.scroll_into_view("row-{row}")
+}
+
+pub fn follow_again() { @is_following = true }
 
 // Someone who scrolls, or reaches for a setting, mustn't be dragged back to the bells.
 pub fn stop_following() { @is_following = false }

@@ -405,9 +405,9 @@ test "once a phone's settings are closed, the window follows the bells until it'
     expect is_row_in_sight(tab)
   }
 
-  // The finger is on the figures.
-  tab.finger_down(css("[aria-current]"), 300.0, 10.0)
-  tab.finger_move(css("[aria-current]"), 300.0, 150.0)
+  later_leads = css(".later-leads")
+  tab.finger_down(later_leads, 150.0, 100.0)
+  tab.finger_move(later_leads, 150.0, 400.0)
   tab.finger_up()
   top = tab.bounding_box(lanes).y
   wait(4s)
