@@ -351,3 +351,40 @@ test "a stroke keeps the weave's number, even if it starts a new line" {
   wait(1s)
   expect tab.address() == "/?plait=345-flowing-7-home"
 }
+
+const found_nothing = "The search found no other weave as good as this one."
+
+// Presses until the rows change, and says whether they did.
+fn reweaves_within(tab: BrowserTab, press_count: Int) -> Bool {
+  (before, address) = (rows(tab), tab.address())
+  for _ in 0..press_count {
+    tab.click("Weave again")
+    if rows(tab) != before { return true }
+    expect tab.is_visible(found_nothing) and tab.is_disabled("Undo")
+    wait(10s)
+    expect tab.address() == address and not tab.is_visible(found_nothing)
+  }
+
+  false
+}
+
+test "pressing Weave again once more gets past weaves that are all the same or worse" {
+  set_time_limit(2m)
+  (code, row_count) = each(("233223-flowing-0-home", 7), ("12345543211-dodging-23-home-tenor", 11))
+  tab = open_tab("/?plait={code}")
+  before = rows(tab)
+  expect reweaves_within(tab, 10)
+  after = rows(tab)
+  expect after.size == row_count and after.last() == "123456" and tab.count(css(".repeat")) == 0
+  expect all_end_in_six(tab) or not code.ends_with("tenor")
+  expect rows(open_copied_link(tab)) == after
+  tab.click("Undo")
+  expect rows(tab) == before and tab.is_disabled("Undo")
+}
+
+test "where no other weave is as good, every press says so and changes nothing" {
+  set_time_limit(2m)
+  tab = open_tab("/?plait=234-flowing-0-home-tenor-method")
+  expect rows(tab).size == 11 and rows(tab)[..3] == ["123456", "132546", "315246"]
+  expect said(tab)[2].starts_with("It has 5 leads") and not reweaves_within(tab, 10)
+}
