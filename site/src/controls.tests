@@ -1,8 +1,11 @@
+import random
 import test_tabs { BrowserTab, css, open_tab, wait }
 import ./helpers {
   draw, knotted_path, lanes, longest_line, method_switch, open_copied_link, rows, said,
   tenor_switch, written_path,
 }
+import ./link
+import ./plait { Plait }
 
 with test_tabs
 
@@ -387,4 +390,38 @@ test "where no other weave is as good, every press says so and changes nothing" 
   tab = open_tab("/?plait=234-flowing-0-home-tenor-method")
   expect rows(tab).size == 11 and rows(tab)[..3] == ["123456", "132546", "315246"]
   expect said(tab)[2].starts_with("It has 5 leads") and not reweaves_within(tab, 10)
+}
+
+fn plait_of(code: Str) -> Plait { (link.read(code) else panic("the link is damaged")).plait() }
+
+// How many weaves on it is to another that's just as good, if that's within sixty.
+fn distance_to_an_equal(line: Str, number: Int, switches: Str) -> Int? {
+  first = plait_of("{line}-flowing-{number}-{switches}")
+  for distance in 1..=60 {
+    other = plait_of("{line}-flowing-{(number + distance) % 65536}-{switches}")
+    if other != first
+        and other.rows.size == first.rows.size
+        and other.repeat_count() == first.repeat_count()
+        and other.comes_round() == first.comes_round() {
+      return distance
+    }
+  }
+
+  none
+}
+
+// A press tries at least six weaves. This draws short lines until it has some for which one press
+// won't do. The weaves' numbers run out at 65,535, and then start again.
+test "if there's an equal among the next sixty weaves, ten presses find a new one" {
+  set_time_limit(5m)
+  switches = each("home", "home-tenor", "home-method", "home-tenor-method")
+  var dice = random.new(1), tried = 0
+  while tried < 3 {
+    line = List.filled_by(4 + dice.below(5), _ => "{1 + dice.below(5)}").join("")
+    number = [0, 65_525, dice.below(1000)][tried]
+    if distance_to_an_equal(line, number, switches) is some(distance) and distance > 12 {
+      expect reweaves_within(open_tab("/?plait={line}-flowing-{number}-{switches}"), 10)
+      tried += 1
+    }
+  }
 }
