@@ -19,6 +19,8 @@ It's written in Stet, whose pages are experimental. It has been tried only in Ch
 
 ## Weave again
 
+- **The search is brief, so a press may find nothing,** and then says so. That changes neither the rows nor the link, and leaves nothing to undo.
+- **Pressing again looks somewhere new,** and takes no longer. Each press tries the next six of a line's 65,536 numbered weaves, or twelve when the tenor is held too. The page remembers how far it got for each plait until it's reloaded.
 - **Picking an example, or "Clear", goes back to the first weave,** in the same step for Undo. That's the one that follows the texture strictly, so in Flowing, "Plain Hunt" is the real one. The texture and the switches carry over. Drawing and the other settings don't go back to it.
 
 ## Tenor behind
@@ -128,6 +130,7 @@ The rest is **only tested**:
 - **How good the search is.** With "Add rows to get home" on, it gets every line of up to seven rows home with no repeat, in as few rows as any weave could, in each texture's first weave. With it off, it matched a search of every weave on 120 short lines. It also brought 30 long lines home with no repeats. It's brief, though. On a very cramped line it can leave a repeat that another weave would avoid, and on a longer line it can add a row too many, as it does on one of the 22,326 first weaves of eight rows. "Weave again" may then do better.
 - **How good the search for a lead is.** For every line of up to five rows, in each texture, it matches a model that rings every possible lead. Of 30 wandering lines of 61 rows, none gets a repeat and 26 get six leads, where a far longer search gives 29 of them six. On a long line that lingers it can fall several leads short, and "Weave again" may then do better. Its speed was only measured by hand, at about a tenth of a second in Chromium for 61 rows. "Weave again" runs it up to eight times.
 - **How good both searches are with the tenor behind.** Every line of up to seven rows that can get home with no repeat does, in as few rows as any weave could, and every line of up to five rows gets its best lead. On 150 lines of 6 to 61 rows, tried once by hand, a far longer search found a better lead for about a dozen. The page's search can fall a lead short on a line of just 12 rows, and leave needless repeats on one of 15 (see REVIEWS.md). At 61 rows in Chromium, flipping the switch took at most 0.15 s with drawing. "Weave again" runs the search up to 14 times, and took at most a quarter of a second.
+- **That pressing "Weave again" once more looks somewhere new.** On generated lines whose nearest equal is 13 to 60 weaves on, ten presses find one.
 - **That the tenor goes straight back** after a line of its own, against a model on generated lines.
 - **That a course has at most six leads,** for each of the 720 rows that a lead can end in, and that a given lead is rung as it's given.
 - **That links go on opening the same rows,** for 300 from before there were methods, 300 to methods, and 600 with the tenor behind.

@@ -185,6 +185,9 @@ h2 { margin: 0; font: 1.35rem var(--font-heading) }
   .toasts { --toasts-inset: 0.5rem 1rem auto auto }
 }
 
+/* Nor may a notice cover "Weave again", which may need another press. */
+.page:has(.drawer) .toasts { --toasts-inset: 0.5rem 1rem auto auto }
+
 .drawer { display: flex; flex-direction: column; gap: 0; max-height: 85dvh; padding: 0 }
 .drawer::backdrop { background: #0006; backdrop-filter: none }
 .drawer-body { display: grid; gap: 1rem; padding: 1rem; overflow-y: auto; overscroll-behavior: contain }

@@ -425,3 +425,12 @@ test "if there's an equal among the next sixty weaves, ten presses find a new on
     }
   }
 }
+
+test "a change that's undone doesn't send Weave again back to where it has looked" {
+  tab = open_tab("/?plait=233223-flowing-0-home")
+  before = rows(tab)
+  for control in ["Weave again", "Calm", "Undo"] { tab.click(control) }
+  expect rows(tab) == before
+  tab.click("Weave again")
+  expect rows(tab) != before
+}

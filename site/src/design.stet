@@ -55,7 +55,9 @@ pub fn Design.restarted(self, drawing: Drawing) -> Design {
   Design { drawing, options: Options { ..@options, variation: 0 }, form: @searched_form() }
 }
 
-fn Design.searched_form(self) -> Form { if @is_method() { :searched_lead } else { :once } }
+fn Design.searched_form(self) -> Form {
+  if @is_method() { :searched_lead } else { :once }
+}
 
 // The bell whose line is drawn.
 pub fn Design.bell(self) -> Bell? {
@@ -161,12 +163,13 @@ pub fn Design.shortened(self) -> Drawing {
 }
 
 // With two bells held there are fewer weaves, so more of the variations come out the same.
-fn Design.variations_to_try(self) -> Int {
+fn Design.variations_to_try(self) -> u16 {
   if @options.holds_two_bells(@bell()) { 12 } else { 6 }
 }
 
-// The same line with another weave around it that's no worse, if a few tries can find one.
-pub fn Design.rewoven(self) -> Design? {
+// The same line with another weave around it that's no worse, if a few tries can find one. The
+// tries go on from where this many earlier calls, which found nothing, left off.
+pub fn Design.rewoven(self, misses: u16 = 0) -> Design? {
   claim if result is some(other) {
     (before, after) = (@plait(), other.plait())
     other.drawing == @drawing
@@ -182,7 +185,7 @@ pub fn Design.rewoven(self) -> Design? {
   }
 
   plait = @plait()
-  var variation = @options.variation
+  var variation = @options.variation +% misses *% @variations_to_try()
   for _ in 0..@variations_to_try() {
     variation = variation +% 1
     other = @revised(@drawing, Options { ..@options, variation })

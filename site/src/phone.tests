@@ -110,3 +110,13 @@ test "the settings end with a method's verdict, and a plait that's rung once has
     for control in ["Close", method_switch] { tab.tap(control) }
   }
 }
+
+test "the notice that Weave again found nothing doesn't stop it from being pressed again" {
+  tab = open_on(each((320, 568), (360, 640)), "/?plait=234-flowing-0-home-tenor-method")
+  tab.tap("Settings")
+  for _ in 0..4 {
+    wait(1s)
+    tab.tap("Weave again")
+    expect not tab.bounding_boxes(notice).any(box => box.overlaps(tab.bounding_box("Weave again")))
+  }
+}

@@ -21,6 +21,9 @@ var history = undo.History<Design>.new()
 var pen: Pen? = none
 var tap: Tap? = none
 
+// How often "Weave again" has found nothing for a design. That's no part of its link or its Undo.
+var misses = Map<Design, u16>()
+
 pub live plait = @current.plait()
 pub live can_undo = @history.can_undo()
 pub live can_redo = @history.can_redo()
@@ -84,9 +87,13 @@ fn set_options(options: Options) { change_to(@current.revised(@current.drawing, 
 
 pub fn weave_again() {
   if @current.drawing.size <= 1 { return }
-  match @current.rewoven() {
+  miss_count = @misses.get(@current) else 0
+  match @current.rewoven(misses: miss_count) {
     some(design) => change_to(design)
-    none => toasts.show("The search found no other weave as good as this one.")
+    none => {
+      @misses[@current] = miss_count +% 1
+      toasts.show("The search found no other weave as good as this one.")
+    }
   }
 }
 
