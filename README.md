@@ -69,9 +69,8 @@ With "Repeat as a method" on:
 Where the ticket was open:
 
 - The texture is judged over every pair of changes in the course, including those on either side of a lead's end. After "Weave again", chance has a say in it, as it does in any plait.
-- Picking any other example hands a link's lead back to the search, even if it has the same line.
 - Plain Bob outlasts anything that changes nothing, such as a click on the texture that's already chosen.
-- A method's link ends in `-method`. It can go on to give the lead, with dots between the changes, as in `?plait=123-calm-0-home-method-x.16`. That has to fit the snapped line, and is then kept just as Plain Bob's is.
+- A method's link ends in `-method`. It can go on to give the lead, with dots between the changes, as in `?plait=123-calm-0-home-method-x.16`. That has to fit the snapped line, and is then kept just as Plain Bob's is. Picking an example replaces it, even one with the same line.
 
 ## Where the brief was open
 
@@ -104,7 +103,7 @@ These are **proved**, for every drawing, stroke and setting. A method's whole co
 | With "Tenor behind" on, bell 6 is fifth where another bell's line is sixth, and last in that plait's other rows. In a method, this covers just the first lead. If the line ends in sixth place, the tenor can be anywhere in the later ones. | plait.stet, design.stet |
 | Changing the drawing or the weave's settings leaves "Repeat as a method" as it is, and hands a given lead, such as Plain Bob's, back to the search. An edit that changes nothing keeps that lead. | design.stet |
 | An example, or a cleared sheet, goes back to the first weave and keeps the texture and the switches, except that "Plain Bob" turns "Repeat as a method" on and "Tenor behind" off. | examples.stet, design.stet |
-| A stroke can start anywhere, except below the first lead of a method whose line has two or more rows. | design.stet |
+| A stroke can start anywhere, except below the first lead of a method whose line has two or more rows. A finger has a further rule, which is only tested. | design.stet |
 | A row counts as a repeat just when an earlier row has its order, except for 1 2 3 4 5 6 in the last row. The count of repeats is exact. | plait.stet |
 | A stroke moves only the drawn rows that it reaches, to the nearest row. It may rub out others, as the next rule says. | stroke.stet |
 | Only a stroke from a bell or from the line's last row can rub rows out, and the line then ends where the pen is lifted. | stroke.stet |
@@ -126,7 +125,7 @@ The rest is **only tested**:
 
 - **Which place a stroke gives each row that it crosses,** against a model on generated scribbles. Turning the pointer's position into a point on the sheet, and filling the gap below a line's end, have hand-picked cases.
 - **Whether a finger draws or scrolls,** from random points of three plaits, and against a model on generated lines. site/test/fingers.py checks on the built page that a pinch zooms, and that a stylus draws. All of it is emulated, and no real phone or stylus has been tried.
-- **That the bells show on a phone,** for generated links at a dozen sizes each, from 320 by 568 up.
+- **That the bells show on a phone,** for generated links at 14 sizes each, from 320 by 568 up.
 - **How good the search is.** With "Add rows to get home" on, it gets every line of up to seven rows home with no repeat, in as few rows as any weave could, in each texture's first weave. With it off, it matched a search of every weave on 120 short lines. It also brought 30 long lines home with no repeats. It's brief, though. On a very cramped line it can leave a repeat that another weave would avoid, and on a longer line it can add a row too many, as it does on one of the 22,326 first weaves of eight rows. "Weave again" may then do better.
 - **How good the search for a lead is.** For every line of up to five rows, in each texture, it matches a model that rings every possible lead. Of 30 wandering lines of 61 rows, none gets a repeat and 26 get six leads, where a far longer search gives 29 of them six. On a long line that lingers it can fall several leads short, and "Weave again" may then do better. Its speed was only measured by hand, at about a tenth of a second in Chromium for 61 rows. "Weave again" runs it up to eight times.
 - **How good both searches are with the tenor behind.** Every line of up to seven rows that can get home with no repeat does, in as few rows as any weave could, and every line of up to five rows gets its best lead. On 150 lines of 6 to 61 rows, tried once by hand, a far longer search found a better lead for about a dozen. The page's search can fall a lead short on a line of just 12 rows, and leave needless repeats on one of 15 (see REVIEWS.md). At 61 rows in Chromium, flipping the switch took at most 0.15 s with drawing. "Weave again" runs the search up to 14 times, and took at most a quarter of a second.
@@ -155,4 +154,4 @@ It's all in site/src, apart from the scripts in site/test.
 | State | studio, ringing, keys, sharing, speaker |
 | Views | app, loom, strands, bells, figures, controls, help |
 
-The page uses Stet's look, icons, dialog (for the help, and a phone's settings), toasts, shortcuts and extra/undo. It leaves extra/data_table, because the rows of figures are part of the picture: they have to stay level with the strands, and mustn't be sorted or paged. It leaves extra/gestures, which gives pans and zooms where a stroke needs every point, and tooltips, since each control's label says what it does.
+The page uses Stet's look, icons, dialog (for the help, and a phone's settings and verdict), toasts, shortcuts and extra/undo. It leaves extra/data_table, because the rows of figures are part of the picture: they have to stay level with the strands, and mustn't be sorted or paged. It leaves extra/gestures, which gives pans and zooms where a stroke needs every point, and tooltips, since each control's label says what it does.
