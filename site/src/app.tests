@@ -1,5 +1,6 @@
 import test_tabs { BrowserTab, css, open_tab, role, wait }
-import ./helpers { drawn_path, longest_line, method_switch, rows, said, tenor_switch, written_path }
+import ./helpers { as_digits, drawn_path, method_switch, rows, said, tenor_switch, written_path }
+import ./samples { longest_line }
 
 with test_tabs
 
@@ -28,7 +29,7 @@ test "whatever is drawn, the figures keep the rules, and their notes are true" (
 ) {
   set_time_limit(2m)
   drawn = runs.flat_map(run => List.filled(run.length, run.place))
-  digits = drawn.map(place => "{place}").join("")
+  digits = as_digits(drawn)
   tab = open_tab("/?plait={digits}-flowing-0-{if brings_home { "home" } else { "open" }}")
   shown = rows(tab)
   last = shown.size - 1

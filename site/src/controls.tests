@@ -1,11 +1,12 @@
 import random
 import test_tabs { BrowserTab, css, open_tab, wait }
 import ./helpers {
-  draw, knotted_path, lanes, longest_line, method_switch, open_copied_link, rows, said,
-  tenor_switch, written_path,
+  as_digits, draw, knotted_path, lanes, method_switch, open_copied_link, rows, said, tenor_switch,
+  written_path,
 }
 import ./link
 import ./plait { Plait }
+import ./samples { longest_line, plain_hunt_rows }
 
 with test_tabs
 
@@ -69,7 +70,7 @@ test "each texture and each new weave moves the others, and leaves the line wher
 test "an example replaces the line, and is rung" {
   tab = open_tab("/")
   tab.click("Treble Bob")
-  expect written_path(tab, 1).map(place => "{place}").join("") == "1212343456566565434321211"
+  expect as_digits(written_path(tab, 1)) == "1212343456566565434321211"
   expect tab.is_visible("Stop")
 }
 
@@ -119,7 +120,7 @@ test "Plain Hunt and Treble Bob give six leads with no repeat, however often the
 test "with the switch off again, Plain Hunt is its own 13 rows" {
   tab = open_tab("/?plait=1234566543211-flowing-0-home-method")
   tab.click(method_switch)
-  expect rows(tab).join(" ") == plain_hunt
+  expect rows(tab).join(" ") == plain_hunt_rows
 }
 
 test "a method's knots and hollow dots are all in its first lead" {
@@ -138,7 +139,7 @@ test "Plain Bob is the real method, whatever the texture, and so is its link" {
   tab = pick_plain_bob()
   shown = rows(tab)
   expect tab.is_checked(method_switch) and tab.count(css(".knot")) == 13
-  expect written_path(tab, 2).map(place => "{place}").join("") == longest_line
+  expect as_digits(written_path(tab, 2)) == longest_line
   expect [13, 25, 37, 49, 61].map(number => shown[number - 1]).join(" ")
     == "135264 156342 164523 142635 123456"
   expect said(tab) == [
@@ -253,14 +254,14 @@ test "a line that needs the last place is kept, and the verdict says that the te
   line = knotted_path(tab, bell)
   tab.click(tenor_switch)
   expect knotted_path(tab, bell) == line and tab.count(css(".slip")) == 0
-  expect written_path(tab, 6).map(place => "{place}").join("") == tenor_path
+  expect as_digits(written_path(tab, 6)) == tenor_path
   expect said(tab)[2..] == ["The tenor isn’t last in {remark}"]
 }
 
 test "in a method, the verdict counts the tenor's rows through the whole course" {
   (line, tenor_path) = each(("45654", "6656665666566656"), ("56", "65"))
   tab = open_tab("/?plait={line}-flowing-0-home-tenor-method")
-  expect written_path(tab, 6).map(place => "{place}").join("") == "{tenor_path}6"
+  expect as_digits(written_path(tab, 6)) == "{tenor_path}6"
   count = tenor_path.bytes.count(place => place == '5')
   expect said(tab)[3]
     .starts_with("The tenor isn’t last in {count} of the {tenor_path.size + 1} rows")
@@ -273,7 +274,7 @@ test "a line that's only drawn in the last place, and snapped short of it, leave
 
 test "Plain Bob's link opens with the tenor's switch off, and picking it turns that off and says so" {
   linked = open_tab("/?plait=2112345665434-calm-0-home-method-x.16.x.16.x.16.x.16.x.16.x.12")
-  expect written_path(linked, 2).map(place => "{place}").join("") == longest_line
+  expect as_digits(written_path(linked, 2)) == longest_line
   expect not linked.is_checked(tenor_switch)
 
   tab = open_tab("/?plait=123-calm-0-home-tenor", browser: "other")
@@ -285,20 +286,17 @@ test "Plain Bob's link opens with the tenor's switch off, and picking it turns t
   expect rows(tab) == before and tab.is_checked(tenor_switch) and tab.is_disabled("Undo")
 }
 
-const plain_hunt =
-  "123456 214365 241635 426153 462513 645231 654321 563412 536142 351624 315264 132546 123456"
-
 test "after Weave again, picking Plain Hunt or clearing and drawing it gives the real one" {
   tab = open_tab("/?plait=1234566543211-flowing-1-home")
   expect rows(tab)[1] == "213465"
   tab.click("Plain Hunt")
-  expect rows(tab).join(" ") == plain_hunt
+  expect rows(tab).join(" ") == plain_hunt_rows
   tab.click("Undo")
   expect rows(tab)[1] == "213465" and tab.is_disabled("Undo")
 
   tab.click("Clear")
   draw(tab, [(1, 1), (6, 6), (6, 7), (1, 12), (1, 13)])
-  expect rows(tab).join(" ") == plain_hunt
+  expect rows(tab).join(" ") == plain_hunt_rows
   for _ in 0..2 { tab.click("Undo") }
   expect rows(tab)[1] == "213465" and tab.is_disabled("Undo")
 }

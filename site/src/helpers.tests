@@ -10,6 +10,9 @@ pub fn written_path(tab: BrowserTab, bell: Int) -> List<Int> {
   rows(tab).map(row => (row.find_bytes("{bell}") else panic("a row has lost a bell")) + 1)
 }
 
+// A path as a link gives it, such as "12321".
+pub fn as_digits(path: [Int]) -> Text { path.map(place => "{place}").join("") }
+
 // Where a bell's strand passes through each row. Each piece of the curve ends on a row.
 pub fn drawn_path(tab: BrowserTab, bell: Int) -> List<Int> {
   curve = tab.attribute(css(".bell-{bell} .whole"), "d") else panic("the strand has no curve")
@@ -59,6 +62,3 @@ pub fn open_copied_link(tab: BrowserTab) -> BrowserTab {
   (_, query) = (tab.copied() else panic("nothing was copied")).cut('?')
   open_tab("/?{query else panic("the link has no query")}", browser: "friend")
 }
-
-// Bell 2's line through the whole of Plain Bob, which is as long as a line can be.
-pub const longest_line = "2112345665434321123456656543211234565665432112343456654321122"

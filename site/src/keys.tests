@@ -1,5 +1,6 @@
 import test_tabs { BrowserTab, css, open_tab }
-import ./helpers { begin_stroke, draw, knotted_path, lanes, longest_line, rows }
+import ./helpers { begin_stroke, draw, knotted_path, lanes, rows }
+import ./samples { longest_line }
 
 with test_tabs
 

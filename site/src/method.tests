@@ -1,37 +1,36 @@
 import ./line { snap }
 import ./plait { Plait }
 import ./row { Place, Row, rounds }
+import ./samples { line_of, wander }
 import ./texture { Texture }
 
-fn line_of(digits: Str) -> Line { snap(digits.bytes.map(digit => Place(Int(digit) - '1'))) }
-
 // The numbers of leads, rows and repeats in the course that the search finds.
-fn outcome(digits: Str, options: Options) -> (Int, Int, Int) {
-  line = line_of(digits)
+fn outcome(line: Line, options: Options) -> (Int, Int, Int) {
   course = Plait.along(line, propose_lead(line, options)).repeated()
-  ((course.rows.size - 1) / (digits.size - 1), course.rows.size, course.repeat_count())
+  ((course.rows.size - 1) / (line.places.size - 1), course.rows.size, course.repeat_count())
 }
 
 test "known lines give their best courses, in every texture and variation" {
   options = Options { texture: Texture.all[each(0..3)], variation: u16(each(0..4)) }
-  expect outcome("12", options) == (2, 3, 0)
-  expect outcome("121", options) == (4, 9, 0)
-  expect outcome("123", options) == (6, 13, 0)
-  expect outcome("33333", options) == (3, 13, 0)
-  expect outcome("2323", options) == (2, 7, 2)
-  expect outcome("1166", options) == (6, 19, 0)
-  expect outcome("1234566543211", options) == (6, 73, 0)
-  expect outcome("1212343456566565434321211", options) == (6, 145, 0)
+  expect outcome(line_of("12"), options) == (2, 3, 0)
+  expect outcome(line_of("121"), options) == (4, 9, 0)
+  expect outcome(line_of("123"), options) == (6, 13, 0)
+  expect outcome(line_of("33333"), options) == (3, 13, 0)
+  expect outcome(line_of("2323"), options) == (2, 7, 2)
+  expect outcome(line_of("1166"), options) == (6, 19, 0)
+  expect outcome(line_of("1234566543211"), options) == (6, 73, 0)
+  expect outcome(line_of("1212343456566565434321211"), options) == (6, 145, 0)
 }
 
 test "known lines give their best courses with the tenor behind, in every texture and variation" {
   plain = Options { texture: Texture.all[each(0..3)], variation: u16(each(0..4)) }
   options = Options { ..plain, is_tenor_behind: true }
-  expect outcome("12345543211", options) == (4, 41, 0)
-  expect outcome("121", options) == (3, 7, 0)
-  expect outcome("123", options) == (6, 13, 0)
-  expect outcome("33333", options) == (1, 5, 0)
-  expect outcome("1212", options) == (2, 7, 2) and outcome("1212", plain) == (6, 19, 0)
+  expect outcome(line_of("12345543211"), options) == (4, 41, 0)
+  expect outcome(line_of("121"), options) == (3, 7, 0)
+  expect outcome(line_of("123"), options) == (6, 13, 0)
+  expect outcome(line_of("33333"), options) == (1, 5, 0)
+  expect outcome(line_of("1212"), options) == (2, 7, 2)
+    and outcome(line_of("1212"), plain) == (6, 19, 0)
 }
 
 // The slow model's judgment, which rings the whole course.
@@ -123,14 +122,8 @@ test "long wandering lines get no repeat, and most get six leads" {
   set_time_limit(2m)
   var full_count = 0
   for seed in 0..30 {
-    var dice = random.new(seed), digits = "", place = 1 + seed % 6
-    for _ in 0..61 {
-      digits.add("{place}")
-      place = (place + dice.below(3) - 1).clamp(1, 6)
-    }
-
     options = Options { texture: Texture.all[seed % 3], variation: u16(seed) }
-    (leads, _, repeats) = outcome(digits, options)
+    (leads, _, repeats) = outcome(wander(seed, 61, from: seed % 6), options)
     expect repeats == 0
     if leads == 6 { full_count += 1 }
   }

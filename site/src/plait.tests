@@ -1,6 +1,5 @@
 import ./line { snap }
-
-fn figures(plait: Plait) -> List<Text> { plait.rows.map(row => row.figures()) }
+import ./samples { figures }
 
 test "changes that keep the bell on its line are rung as they were proposed" {
   plait = Plait.along(snap([0, 1, 2]), [:all_cross, :hold_16, :hold_34])

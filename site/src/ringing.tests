@@ -1,7 +1,6 @@
 import test_tabs { BrowserTab, css, open_blank_tab, open_tab, wait }
-import ./helpers {
-  begin_stroke, draw, lanes, longest_line, method_switch, rows, tenor_switch, x_of, y_of,
-}
+import ./helpers { begin_stroke, draw, lanes, method_switch, rows, tenor_switch, x_of, y_of }
+import ./samples { longest_line }
 
 data Listener { has_sound: Bool = true }
 

@@ -1,24 +1,15 @@
 import ./line { snap }
 import ./row { Place, Row, rounds }
+import ./samples { figures, plain_hunt_rows, wander }
 
 const as_drawn = Options { brings_home: false }
 const tenor_behind = Options { is_tenor_behind: true }
 
-fn figures(plait: Plait) -> List<Text> { plait.rows.map(row => row.figures()) }
-
 fn straight(place: Place, row_count: Size) -> Line { snap(List.filled(row_count, place)) }
-
-fn wander(seed: Int, row_count: Int) -> Line {
-  var dice = random.new(seed)
-  var places: List<Place> = [dice.below(6)]
-  for i in 1..row_count { places.push((places[i - 1] + dice.below(3) - 1).clamp(0, 5)) }
-  snap(places)
-}
 
 test "a line out to the back and home again gives Plain Hunt, as ringers know it" {
   plait = weave(snap([0, 1, 2, 3, 4, 5, 5, 4, 3, 2, 1, 0, 0]), Options {})
-  expect figures(plait).join(" ")
-    == "123456 214365 241635 426153 462513 645231 654321 563412 536142 351624 315264 132546 123456"
+  expect figures(plait).join(" ") == plain_hunt_rows
 }
 
 test "a line of one row is just rounds" {

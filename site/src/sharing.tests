@@ -1,5 +1,5 @@
 import test_tabs { css, open_tab, wait }
-import ./helpers { draw, knotted_path, rows }
+import ./helpers { draw, knotted_path, open_copied_link, rows }
 
 with test_tabs
 
@@ -8,12 +8,9 @@ test "a copied link opens the same plait in another browser" {
   draw(tab, [(1, 1), (6, 3), (2, 9)])
   tab.click("Dodging")
   tab.click("Weave again")
-  tab.click("Copy link")
+  friend = open_copied_link(tab)
   expect tab.is_visible("The link to this plait is copied.")
-  (site, query) = (tab.copied() else panic("nothing was copied")).cut('?')
-  expect site.starts_with("http")
-
-  friend = open_tab("/?{query else panic("the link has no query")}", browser: "friend")
+  expect tab.copied()?.starts_with("http") == true
   expect rows(friend) == rows(tab) and friend.count(css(".slip")) == tab.count(css(".slip"))
   expect friend.is_disabled("Undo")
 }

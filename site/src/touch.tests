@@ -1,7 +1,7 @@
 // What a finger does on the sheet: it draws, taps, scrolls or zooms.
 import random
 import test_tabs { BrowserTab, css, open_blank_tab, wait }
-import ./helpers { draw, knotted_path, lanes, rows, x_of, y_of }
+import ./helpers { as_digits, draw, knotted_path, lanes, rows, x_of, y_of }
 import ./line { snap }
 import ./sheet
 import ./stroke { Drawing }
@@ -18,9 +18,7 @@ fn open_with_touch(address: Str) -> BrowserTab {
   tab
 }
 
-fn line(tab: BrowserTab, bell: Int) -> Text {
-  knotted_path(tab, bell).map(place => "{place}").join("")
-}
+fn line(tab: BrowserTab, bell: Int) -> Text { as_digits(knotted_path(tab, bell)) }
 
 fn is_untouched(tab: BrowserTab) -> Bool {
   line(tab, 2) == first_line and tab.is_visible("Ring it") and tab.is_disabled("Undo")
