@@ -1,5 +1,7 @@
 import test_tabs { BrowserTab, css, open_tab, role, wait }
-import ./helpers { as_digits, drawn_path, method_switch, rows, said, tenor_switch, written_path }
+import ./helpers {
+  as_digits, drawn_path, method_switch, open_on_phone, rows, said, tenor_switch, written_path,
+}
 import ./samples { longest_line }
 
 with test_tabs
@@ -217,13 +219,6 @@ test "the toolbar fits a narrow phone" {
   }
 }
 
-fn open_on_phone(address: Str) -> BrowserTab {
-  tab = open_tab(address)
-  tab.resize(390, 844)
-  tab.set_reduced_motion(true)
-  tab
-}
-
 // A click by itself would scroll to its target.
 fn click_in_sight(tab: BrowserTab, target: Str) {
   box = tab.bounding_box(target)
@@ -267,8 +262,7 @@ test "on a phone, the tenor can be flipped and heard again without closing the s
 }
 
 test "a small phone scrolls the settings inside their drawer, and a wide page has no drawer" {
-  tab = open_on_phone("/")
-  tab.resize(320, 500)
+  tab = open_on_phone("/", size: (320, 500))
   tab.click("Settings")
   tab.scroll_by(css(".drawer-body"), 0.0, 1000.0)
   box = tab.bounding_box(role(:switch, "Ring each new line"))

@@ -1,5 +1,16 @@
-// Ways for the page tests to read the page. They work out the sheet's layout for themselves.
-import test_tabs { BrowserTab, css, open_tab }
+// Ways for the page tests to open, work and read the page. They work out the sheet's layout for
+// themselves.
+import test_tabs { BrowserTab, css, open_blank_tab, open_tab }
+
+// The phone has a mouse too. Its motion is reduced, so that nothing is measured on its way.
+pub fn open_on_phone(address: Str, size: (Int, Int) = (390, 844)) -> BrowserTab {
+  tab = open_blank_tab()
+  tab.add_touch_screen()
+  tab.resize(size.0, size.1)
+  tab.set_reduced_motion(true)
+  tab.visit(address)
+  tab
+}
 
 pub fn rows(tab: BrowserTab) -> List<Text> {
   tab.texts(css(".figures")).map(text => text.replace(" ", ""))

@@ -1,6 +1,7 @@
-import test_tabs { BrowserTab, css, open_blank_tab, open_tab }
+import test_tabs { BrowserTab, css, open_tab }
 import ./helpers {
-  begin_stroke, draw, drawn_path, knotted_path, lanes, rows, written_path, x_of, y_of,
+  begin_stroke, draw, drawn_path, knotted_path, lanes, open_on_phone, rows, written_path, x_of,
+  y_of,
 }
 
 with test_tabs
@@ -160,9 +161,7 @@ test "the added rows below row 61 aren't the end of the line" {
 }
 
 test "a finger draws, a second one is ignored, and an interrupted stroke is forgotten" {
-  tab = open_blank_tab()
-  tab.add_touch_screen()
-  tab.visit("/")
+  tab = open_on_phone("/", size: each((390, 844), (1280, 800)))
   tab.finger_down(lanes, x_of(1), y_of(1))
   tab.finger_down(lanes, x_of(6), y_of(8), finger: 2)
   tab.finger_move(lanes, x_of(5), y_of(9), finger: 2)
@@ -221,10 +220,7 @@ test "until a lead has two rows, a stroke can start anywhere" {
 }
 
 test "a finger draws on the first lead, and scrolls below it" {
-  tab = open_blank_tab()
-  tab.add_touch_screen()
-  tab.visit(hunt_as_method)
-  tab.resize(390, 1100)
+  tab = open_on_phone(hunt_as_method, size: (390, 1100))
   tab.finger_down(lanes, x_of(1), y_of(13))
   tab.finger_move(lanes, x_of(2), y_of(11))
   tab.finger_up()
@@ -239,8 +235,7 @@ test "a finger draws on the first lead, and scrolls below it" {
 }
 
 test "on a phone, the sheet stays where it is when a longer lead makes the verdict grow" {
-  tab = open_tab("/?plait=123-calm-0-home-method")
-  tab.resize(390, 1100)
+  tab = open_on_phone("/?plait=123-calm-0-home-method", size: (390, 1100))
   (top, height) = (tab.bounding_box(lanes).y, tab.bounding_box(css(".verdict")).height)
   draw(tab, [(3, 3), (3, 20)])
   expect tab.bounding_box(css(".verdict")).height > height + 20.0
@@ -248,8 +243,7 @@ test "on a phone, the sheet stays where it is when a longer lead makes the verdi
 }
 
 test "on a phone, the sheet stays where it is when it grows while the verdict is in sight" {
-  tab = open_tab("/?plait=12345-calm-0-home{each("-method", "")}")
-  tab.resize(390, 844)
+  tab = open_on_phone("/?plait=12345-calm-0-home{each("-method", "")}")
   tab.scroll_by(css(".toolbar"), 0.0, 3000.0)
   begin_stroke(tab, [(5, 5)])
   top = tab.bounding_box(lanes).y

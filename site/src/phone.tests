@@ -1,7 +1,7 @@
 // What a phone shows when the page opens.
 import random
-import test_tabs { BrowserTab, css, open_blank_tab, role, wait }
-import ./helpers { method_switch, said }
+import test_tabs { BrowserTab, css, role, wait }
+import ./helpers { method_switch, open_on_phone, said }
 
 with test_tabs
 
@@ -12,15 +12,6 @@ const methods: List<Text> = [
   "2112345665434-calm-0-home-method-x.16.x.16.x.16.x.16.x.16.x.12",
   "{"123456654321".repeat(5)}1-calm-0-home-tenor-method",
 ]
-
-fn open_on(phone: (Int, Int), address: Str) -> BrowserTab {
-  tab = open_blank_tab()
-  tab.add_touch_screen()
-  tab.resize(phone.0, phone.1)
-  tab.set_reduced_motion(true)
-  tab.visit(address)
-  tab
-}
 
 const notice = css(".toasts [data-kind]")
 
@@ -39,7 +30,7 @@ fn check_bells(tab: BrowserTab) {
 test "on a small phone, a method's link opens with all six bells in sight, as no link does" {
   set_time_limit(5m)
   addresses = methods.map(code => "/?plait={code}") + ["/"]
-  check_bells(open_on(small_phones[each(0..5)], addresses[each(0..4)]))
+  check_bells(open_on_phone(addresses[each(0..4)], size: small_phones[each(0..5)]))
 }
 
 // The smallest phone, the sizes on each side of where a second column comes, and some others.
@@ -61,21 +52,21 @@ test "whatever the link and the phone, nothing pushes the bells out of sight" {
   var dice = random.new(number)
   places = List.filled_by([61, 0, 30, 1, 12, 2, 45, 61][number], _ => "{1 + dice.below(6)}")
   switches = ["-tenor-method", "-method", "-method", "-tenor", ""][number % 5]
-  tab = open_on((320, 568), "/?plait={places.join("")}-calm-0-open{switches}")
+  tab = open_on_phone("/?plait={places.join("")}-calm-0-open{switches}", size: (320, 568))
   check_bells_on_any_phone(tab, edit dice)
 }
 
 test "the notice that a link is damaged doesn't cover the bells" {
   set_time_limit(5m)
   var dice = random.new(1)
-  tab = open_on((320, 568), "/?plait=12x")
+  tab = open_on_phone("/?plait=12x", size: (320, 568))
   check_bells_on_any_phone(tab, edit dice)
   expect tab.count(notice) == 1
 }
 
 test "a method's switch is on the first screen, and its whole verdict is a tap away" {
   set_time_limit(5m)
-  tab = open_on(small_phones[each(0..5)], "/?plait={methods[each(0..3)]}")
+  tab = open_on_phone("/?plait={methods[each(0..3)]}", size: small_phones[each(0..5)])
   (remarks, top) = (said(tab), tab.bounding_box(css(".loom")).y)
   for control in [role(:switch, method_switch), "Verdict"] {
     box = tab.bounding_box(control)
@@ -98,7 +89,7 @@ test "a method's switch is on the first screen, and its whole verdict is a tap a
 }
 
 test "the settings end with a method's verdict, and a plait that's rung once has no need of that" {
-  tab = open_on((390, 844), "/?plait=123-calm-0-home")
+  tab = open_on_phone("/?plait=123-calm-0-home")
   for is_method in [false, true] {
     expect tab.is_visible("Verdict") == is_method
     tab.tap("Settings")
@@ -112,7 +103,7 @@ test "the settings end with a method's verdict, and a plait that's rung once has
 }
 
 test "the notice that Weave again found nothing doesn't stop it from being pressed again" {
-  tab = open_on(each((320, 568), (360, 640)), "/?plait=234-flowing-0-home-tenor-method")
+  tab = open_on_phone("/?plait=234-flowing-0-home-tenor-method", size: each((320, 568), (360, 640)))
   tab.tap("Settings")
   for _ in 0..4 {
     wait(1s)

@@ -1,5 +1,7 @@
-import test_tabs { BrowserTab, css, open_blank_tab, open_tab, wait }
-import ./helpers { begin_stroke, draw, lanes, method_switch, rows, tenor_switch, x_of, y_of }
+import test_tabs { BrowserTab, css, open_tab, wait }
+import ./helpers {
+  begin_stroke, draw, lanes, method_switch, open_on_phone, rows, tenor_switch, x_of, y_of,
+}
 import ./samples { longest_line }
 
 data Listener { has_sound: Bool = true }
@@ -275,9 +277,7 @@ test "a tap on a bell adds no blow to a plait that's being rung, and doesn't sto
 }
 
 test "a stray finger sounds nothing while another is holding a bell" {
-  tab = open_blank_tab()
-  tab.add_touch_screen()
-  tab.visit("/")
+  tab = open_on_phone("/")
   tab.finger_down(lanes, x_of(5), y_of(0))
   tab.finger_down(lanes, x_of(1), y_of(8), finger: 2)
   tab.finger_up(finger: 2)
@@ -366,16 +366,7 @@ test "however the ringing starts, the window follows it, until any kind of input
   expect tab.bounding_box(css("[aria-current]")).y > 400.0
 }
 
-// It has 41 rows, which take a minute.
-fn open_course_on_phone(width: Int, height: Int) -> BrowserTab {
-  tab = open_blank_tab()
-  tab.add_touch_screen()
-  tab.resize(width, height)
-  tab.set_frame_rate(2)
-  tab.set_reduced_motion(true)
-  tab.visit("/?plait=12345543211-flowing-0-home-tenor-method")
-  tab
-}
+const minute_long_course = "/?plait=12345543211-flowing-0-home-tenor-method"
 
 // The pauses keep two taps in one place from counting as a double tap.
 fn tap_all(tab: BrowserTab, controls: [Text]) {
@@ -392,7 +383,8 @@ fn is_row_in_sight(tab: BrowserTab) -> Bool {
 
 test "once a phone's settings are closed, the window follows the bells until it's scrolled" {
   set_time_limit(5m)
-  tab = open_course_on_phone(390, 844)
+  tab = open_on_phone(minute_long_course)
+  tab.set_frame_rate(2)
   if each(true, false) {
     tap_all(tab, ["Settings", css(".drawer .ring"), "Close"])
   } else {
@@ -419,7 +411,8 @@ type Closing = close_button | escape_key | tap_outside
 test "however the ringing began and the settings are closed, its row comes into sight and stays" {
   set_time_limit(5m)
   (opening, closing) = (Opening.all[each(0..5)], Closing.all[each(0..3)])
-  tab = open_course_on_phone(390, 844)
+  tab = open_on_phone(minute_long_course)
+  tab.set_frame_rate(2)
   match opening {
     :bar_button => tap_all(tab, ["Ring it"])
     :drawer_button => tap_all(tab, ["Settings", css(".drawer .ring"), "Close"])
@@ -460,7 +453,8 @@ test "however the ringing began and the settings are closed, its row comes into 
 
 test "closing the settings leaves the window alone if the bells are silent, or have just stopped" {
   set_time_limit(2m)
-  tab = open_course_on_phone(390, 844)
+  tab = open_on_phone(minute_long_course)
+  tab.set_frame_rate(2)
   tap_all(tab, ["Settings", "Ring each new line", "Close", "Ring it"])
   tab.scroll_by(css(".toolbar"), 0.0, 400.0)
   top = tab.bounding_box(lanes).y

@@ -1,7 +1,7 @@
 // What a finger does on the sheet: it draws, taps, scrolls or zooms.
 import random
-import test_tabs { BrowserTab, css, open_blank_tab, wait }
-import ./helpers { as_digits, draw, knotted_path, lanes, rows, x_of, y_of }
+import test_tabs { BrowserTab, css, wait }
+import ./helpers { as_digits, draw, knotted_path, lanes, open_on_phone, rows, x_of, y_of }
 import ./line { snap }
 import ./sheet
 import ./stroke { Drawing }
@@ -9,14 +9,6 @@ import ./stroke { Drawing }
 with test_tabs
 
 const first_line = "23456654543211232344322"
-
-fn open_with_touch(address: Str) -> BrowserTab {
-  tab = open_blank_tab()
-  tab.add_touch_screen()
-  tab.resize(390, 844)
-  tab.visit(address)
-  tab
-}
 
 fn line(tab: BrowserTab, bell: Int) -> Text { as_digits(knotted_path(tab, bell)) }
 
@@ -34,7 +26,7 @@ fn touch(tab: BrowserTab, corners: [(Int, Int)]) -> F64 {
 }
 
 test "a swipe that starts away from the line scrolls the page, where a mouse would draw" {
-  tab = open_with_touch("/")
+  tab = open_on_phone("/")
 
   // Fourteen rows are 300 pixels.
   expect touch(tab, [(2, 19), (2, 5)]) > 100.0 and is_untouched(tab)
@@ -44,7 +36,7 @@ test "a swipe that starts away from the line scrolls the page, where a mouse wou
 }
 
 test "a pinch that starts away from the line leaves the plait alone" {
-  tab = open_with_touch("/")
+  tab = open_on_phone("/")
   tab.finger_down(lanes, x_of(1), y_of(6))
   tab.finger_down(lanes, x_of(2), y_of(7), finger: 2)
   tab.finger_move(lanes, x_of(4), y_of(12), finger: 2)
@@ -55,7 +47,7 @@ test "a pinch that starts away from the line leaves the plait alone" {
 }
 
 test "a finger draws from a bell, a knot and the end circle, and taps, and the page stays still" {
-  tab = open_with_touch("/")
+  tab = open_on_phone("/")
   expect touch(tab, [(1, 0), (1, 1), (3, 3), (1, 5)]) == 0.0 and line(tab, 1) == "12321"
   expect touch(tab, [(3, 3), (2, 3)]) == 0.0 and line(tab, 1) == "12221"
   expect touch(tab, [(1, 5), (2, 6)]) == 0.0 and line(tab, 1) == "122212"
@@ -63,7 +55,7 @@ test "a finger draws from a bell, a knot and the end circle, and taps, and the p
 }
 
 test "a swipe or a pinch doesn't stop the bells, or show a line while the finger is down" {
-  tab = open_with_touch("/")
+  tab = open_on_phone("/")
   tab.tap("Ring it")
   tab.finger_down(lanes, x_of(6), y_of(19))
   expect line(tab, 2) == first_line and tab.count(css(".whole")) == 6
@@ -74,7 +66,7 @@ test "a swipe or a pinch doesn't stop the bells, or show a line while the finger
 }
 
 test "two fingers that are lifted where they came down aren't a tap" {
-  tab = open_with_touch("/")
+  tab = open_on_phone("/")
   tab.finger_down(lanes, x_of(1), y_of(6))
   tab.finger_down(lanes, x_of(6), y_of(12), finger: 2)
   for finger in each([1, 2], [2, 1]) { tab.finger_up(finger: finger) }
@@ -82,7 +74,7 @@ test "two fingers that are lifted where they came down aren't a tap" {
 }
 
 test "until there's a line, a finger draws anywhere" {
-  tab = open_with_touch("/?plait={each("", "5")}-flowing-0-home")
+  tab = open_on_phone("/?plait={each("", "5")}-flowing-0-home")
   expect touch(tab, [(5, 5), (4, 6)]) == 0.0 and line(tab, 5) == "555554"
 }
 
@@ -111,7 +103,7 @@ test "wherever a finger comes down, it draws as a mouse does, or scrolls and cha
   set_time_limit(5m)
   code =
     each("{first_line}-flowing-0-home", "1166661155-calm-0-home", "6543456543-calm-0-home-method")
-  tab = open_with_touch("/?plait={code}")
+  tab = open_on_phone("/?plait={code}")
   (before, knots) = (rows(tab), knotted_path(tab, Int(code[0]) - '0'))
   lowest_row = knots.size + (if code.ends_with("method") { 0 } else { 3 })
   var dice = random.new(1), stroke_count = 0, swipe_count = 0
