@@ -1,8 +1,6 @@
-import test_tabs { BrowserTab, css, open_tab, role, wait }
-import ./helpers {
-  as_digits, drawn_path, method_switch, open_on_phone, rows, said, tenor_switch, written_path,
-}
-import ./samples { longest_line }
+import test_tabs { css, open_tab, role }
+import ./helpers { as_digits, drawn_path, method_switch, rows, said, written_path }
+import ./samples { figures, hunt_as_method, longest_line }
 
 with test_tabs
 
@@ -202,84 +200,9 @@ test "a tall window doesn't widen the sheet until the settings are cut off" {
 }
 
 test "a short, wide window doesn't hide the last setting until the course has gone by" {
-  tab = open_tab("/?plait=1234566543211-flowing-0-home-method")
+  tab = open_tab(hunt_as_method)
   tab.resize(1366, 625)
   tab.scroll_by(css(".settings"), 0.0, 200.0)
   box = tab.bounding_box(role(:switch, "Ring each new line"))
   expect box.y > 0.0 and box.y + box.height <= 625.0
-}
-
-test "the toolbar fits a narrow phone" {
-  tab = open_tab("/")
-  for width in [320, 377, 390] {
-    tab.resize(width, 700)
-    for box in tab.bounding_boxes(css(".toolbar button")) {
-      expect box.x >= 0.0 and box.x + box.width <= F64(width) and box.y + box.height <= 700.0
-    }
-  }
-}
-
-// A click by itself would scroll to its target.
-fn click_in_sight(tab: BrowserTab, target: Str) {
-  box = tab.bounding_box(target)
-  expect box.x >= 0.0
-    and box.x + box.width <= 390.0
-    and box.y >= 0.0
-    and box.y + box.height <= 844.0
-  tab.click(target)
-}
-
-test "on a phone, the settings are in reach from the top of a course, and from its middle" {
-  set_time_limit(2m)
-  tab = open_on_phone("/?plait=1234566543211-flowing-0-home-method")
-  expect rows(tab).size == 73
-  tab.scroll_by(css("h1"), 0.0, each(0.0, 900.0))
-  for control in ["Settings", tenor_switch, "Calm", "Weave again", "Handbells"] {
-    click_in_sight(tab, control)
-  }
-
-  expect tab.texts(css(".drawer [aria-pressed=true]")) == ["Calm", "Handbells"]
-  wait(1s)
-  expect tab.address() == "/?plait=1234566543211-calm-1-home-tenor-method"
-
-  // An example closes the drawer, and the window goes to where it's being rung.
-  click_in_sight(tab, "Treble Bob")
-  wait(1s)
-  expect tab.count(css(".drawer")) == 0 and tab.count(css(".knot")) == 25 and tab.is_visible("Stop")
-  expect 0.0 < tab.bounding_box(css("[aria-current]")).y < 780.0
-}
-
-test "on a phone, the tenor can be flipped and heard again without closing the settings" {
-  tab = open_on_phone("/?plait=12345543211-flowing-0-home")
-  ring = css(".drawer .ring")
-  for control in ["Settings", ring] { click_in_sight(tab, control) }
-  expect tab.texts(ring) == ["Stop"]
-  click_in_sight(tab, tenor_switch)
-  expect tab.texts(ring) == ["Ring it"]
-  for control in [ring, "Close"] { click_in_sight(tab, control) }
-  expect tab.count(css(".drawer")) == 0 and tab.is_visible("Stop") and tab.is_focused("Settings")
-  expect rows(tab).all(row => row.ends_with("6"))
-}
-
-test "a small phone scrolls the settings inside their drawer, and a wide page has no drawer" {
-  tab = open_on_phone("/", size: (320, 500))
-  tab.click("Settings")
-  tab.scroll_by(css(".drawer-body"), 0.0, 1000.0)
-  box = tab.bounding_box(role(:switch, "Ring each new line"))
-  expect box.y > 0.0 and box.y + box.height < tab.bounding_box("Close").y < 460.0
-  expect not tab.overflows_horizontally(css(".drawer-body"))
-
-  tab.click("Close")
-  expect tab.is_visible("Settings") and not tab.is_visible("Weave again")
-  tab.resize(each(760, 1280), 800)
-  expect not tab.is_visible("Settings") and tab.is_visible("Weave again")
-}
-
-// The second has a verdict that's about as long as one can be.
-test "on a phone, the bells are on the first screen" {
-  set_time_limit(2m)
-  tab = open_on_phone(each("/", "/?plait=16{"1".repeat(58)}6-calm-0-home-tenor-method"))
-  bells = tab.bounding_boxes(css(".bell .body"))
-  toolbar = tab.bounding_box(css(".toolbar"))
-  expect bells.size == 6 and bells.all(box => box.y > 0.0 and box.y + box.height < toolbar.y)
 }

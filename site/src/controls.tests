@@ -6,7 +6,7 @@ import ./helpers {
 }
 import ./link
 import ./plait { Plait }
-import ./samples { longest_line, plain_hunt_rows }
+import ./samples { hunt_as_method, longest_line, plain_hunt_rows }
 
 with test_tabs
 
@@ -118,7 +118,7 @@ test "Plain Hunt and Treble Bob give six leads with no repeat, however often the
 }
 
 test "with the switch off again, Plain Hunt is its own 13 rows" {
-  tab = open_tab("/?plait=1234566543211-flowing-0-home-method")
+  tab = open_tab(hunt_as_method)
   tab.click(method_switch)
   expect rows(tab).join(" ") == plain_hunt_rows
 }

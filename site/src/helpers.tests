@@ -73,3 +73,11 @@ pub fn open_copied_link(tab: BrowserTab) -> BrowserTab {
   (_, query) = (tab.copied() else panic("nothing was copied")).cut('?')
   open_tab("/?{query else panic("the link has no query")}", browser: "friend")
 }
+
+pub const loom = css(".loom")
+
+// Where a place and a row are, in pixels from the loom's corner.
+pub fn on_loom(tab: BrowserTab, place: Int, row: Int) -> (F64, F64) {
+  unit = tab.bounding_box(loom).width / 470.0
+  ((32.0 + x_of(place)) * unit, y_of(row) * unit)
+}

@@ -1,8 +1,9 @@
-import test_tabs { BrowserTab, css, open_tab }
+import test_tabs { css, open_tab }
 import ./helpers {
-  begin_stroke, draw, drawn_path, knotted_path, lanes, open_on_phone, rows, written_path, x_of,
+  begin_stroke, draw, drawn_path, knotted_path, lanes, loom, on_loom, rows, written_path, x_of,
   y_of,
 }
+import ./samples { hunt_as_method }
 
 with test_tabs
 
@@ -160,31 +161,6 @@ test "the added rows below row 61 aren't the end of the line" {
   expect knotted_path(tab, 1) == before[..58] + [4, 3, 3]
 }
 
-test "a finger draws, a second one is ignored, and an interrupted stroke is forgotten" {
-  tab = open_on_phone("/", size: each((390, 844), (1280, 800)))
-  tab.finger_down(lanes, x_of(1), y_of(1))
-  tab.finger_down(lanes, x_of(6), y_of(8), finger: 2)
-  tab.finger_move(lanes, x_of(5), y_of(9), finger: 2)
-  tab.finger_up(finger: 2)
-  tab.finger_move(lanes, x_of(4), y_of(4))
-  tab.finger_up()
-  expect knotted_path(tab, 1) == [1, 2, 3, 4]
-
-  tab.finger_down(lanes, x_of(6), y_of(1))
-  tab.finger_move(lanes, x_of(3), y_of(4))
-  tab.cancel_touch()
-  expect knotted_path(tab, 1) == [1, 2, 3, 4] and tab.count(css(".whole")) == 6
-}
-
-const hunt_as_method = "/?plait=1234566543211-flowing-0-home-method"
-const loom = css(".loom")
-
-// Where a place and a row are, in pixels from the loom's corner.
-fn on_loom(tab: BrowserTab, place: Int, row: Int) -> (F64, F64) {
-  unit = tab.bounding_box(loom).width / 470.0
-  ((32.0 + x_of(place)) * unit, y_of(row) * unit)
-}
-
 test "a tap or a stroke that starts below the first lead changes nothing" {
   tab = open_tab(hunt_as_method)
   tab.resize(1280, 1400)
@@ -217,38 +193,4 @@ test "until a lead has two rows, a stroke can start anywhere" {
   expect rows(tab) == ["123456"] and tab.count(css(".lead-end")) == 0
   draw(tab, [(3, 5)])
   expect knotted_path(tab, 3) == [3, 3, 3, 3, 3] and rows(tab).size == 13
-}
-
-test "a finger draws on the first lead, and scrolls below it" {
-  tab = open_on_phone(hunt_as_method, size: (390, 1100))
-  tab.finger_down(lanes, x_of(1), y_of(13))
-  tab.finger_move(lanes, x_of(2), y_of(11))
-  tab.finger_up()
-  expect tab.count(css(".knot")) == 11
-
-  (before, top) = (rows(tab), tab.bounding_box(loom).y)
-  (x, y) = on_loom(tab, 3, 12)
-  tab.finger_down(loom, x, y)
-  tab.finger_move(loom, x, y - 200.0)
-  tab.finger_up()
-  expect rows(tab) == before and tab.bounding_box(loom).y < top - 100.0
-}
-
-test "on a phone, the sheet stays where it is when a longer lead makes the verdict grow" {
-  tab = open_on_phone("/?plait=123-calm-0-home-method", size: (390, 1100))
-  (top, height) = (tab.bounding_box(lanes).y, tab.bounding_box(css(".verdict")).height)
-  draw(tab, [(3, 3), (3, 20)])
-  expect tab.bounding_box(css(".verdict")).height > height + 20.0
-  expect (tab.bounding_box(lanes).y - top).abs() <= 1.0
-}
-
-test "on a phone, the sheet stays where it is when it grows while the verdict is in sight" {
-  tab = open_on_phone("/?plait=12345-calm-0-home{each("-method", "")}")
-  tab.scroll_by(css(".toolbar"), 0.0, 3000.0)
-  begin_stroke(tab, [(5, 5)])
-  top = tab.bounding_box(lanes).y
-  expect top < 0.0 and tab.bounding_box(css(".verdict")).y < 700.0
-  tab.point_at(lanes, x_of(1), y_of(26))
-  tab.pointer_up()
-  expect tab.count(css(".knot")) == 26 and tab.bounding_box(lanes).y == top
 }

@@ -1,27 +1,9 @@
 import test_tabs { BrowserTab, css, open_tab, wait }
-import ./helpers {
-  begin_stroke, draw, lanes, method_switch, open_on_phone, rows, tenor_switch, x_of, y_of,
-}
+import ./helpers { begin_stroke, draw, lanes, method_switch, rows, tenor_switch }
+import ./listener { Listener, heard, strikes }
 import ./samples { longest_line }
 
-data Listener { has_sound: Bool = true }
-
-Listener is Speaker {
-  fn wake(self, _voice: Voice) -> Bool { @has_sound }
-  fn strike(self, _strike: Strike) {}
-}
-
 with test_tabs, Speaker = Listener {}
-
-// The real speaker can't sound a voice that it hasn't woken, so every test checks for that.
-fn strikes() -> List<Strike> {
-  struck = Speaker.strike.calls.map(call => call.args.strike)
-  woken = Speaker.wake.calls.map(call => call.args.voice)
-  expect struck.all(strike => woken.has(strike.voice))
-  struck
-}
-
-fn heard() -> Text { strikes().map(strike => "{strike.bell}").join("") }
 
 test "what's rung is the rows that are shown, once, and then it stops" {
   tab = open_tab("/")
@@ -276,15 +258,6 @@ test "a tap on a bell adds no blow to a plait that's being rung, and doesn't sto
   expect heard() == "12345" and tab.is_visible("Stop")
 }
 
-test "a stray finger sounds nothing while another is holding a bell" {
-  tab = open_on_phone("/")
-  tab.finger_down(lanes, x_of(5), y_of(0))
-  tab.finger_down(lanes, x_of(1), y_of(8), finger: 2)
-  tab.finger_up(finger: 2)
-  tab.finger_up()
-  expect heard() == "5"
-}
-
 test "the drawn bell is the louder one, until that's turned off, and the bells can be changed" {
   tab = open_tab("/")
   tab.click("Ring it")
@@ -364,107 +337,4 @@ test "however the ringing starts, the window follows it, until any kind of input
 
   wait(7s)
   expect tab.bounding_box(css("[aria-current]")).y > 400.0
-}
-
-const minute_long_course = "/?plait=12345543211-flowing-0-home-tenor-method"
-
-// The pauses keep two taps in one place from counting as a double tap.
-fn tap_all(tab: BrowserTab, controls: [Text]) {
-  for control in controls {
-    wait(1s)
-    tab.tap(control)
-  }
-}
-
-fn is_row_in_sight(tab: BrowserTab) -> Bool {
-  row = tab.bounding_box(css("[aria-current]"))
-  row.y >= 0.0 and row.y + row.height <= tab.bounding_box(css(".toolbar")).y
-}
-
-test "once a phone's settings are closed, the window follows the bells until it's scrolled" {
-  set_time_limit(5m)
-  tab = open_on_phone(minute_long_course)
-  tab.set_frame_rate(2)
-  if each(true, false) {
-    tap_all(tab, ["Settings", css(".drawer .ring"), "Close"])
-  } else {
-    tap_all(tab, ["Ring it", "Settings", "Handbells", "Close"])
-  }
-
-  for _ in 0..50 {
-    wait(1s)
-    expect is_row_in_sight(tab)
-  }
-
-  later_leads = css(".later-leads")
-  tab.finger_down(later_leads, 150.0, 100.0)
-  tab.finger_move(later_leads, 150.0, 400.0)
-  tab.finger_up()
-  top = tab.bounding_box(lanes).y
-  wait(4s)
-  expect tab.bounding_box(lanes).y == top and not is_row_in_sight(tab)
-}
-
-type Opening = bar_button | drawer_button | new_line | example | space_key
-type Closing = close_button | escape_key | tap_outside
-
-test "however the ringing began and the settings are closed, its row comes into sight and stays" {
-  set_time_limit(5m)
-  (opening, closing) = (Opening.all[each(0..5)], Closing.all[each(0..3)])
-  tab = open_on_phone(minute_long_course)
-  tab.set_frame_rate(2)
-  match opening {
-    :bar_button => tap_all(tab, ["Ring it"])
-    :drawer_button => tap_all(tab, ["Settings", css(".drawer .ring"), "Close"])
-    :new_line => draw(tab, [(1, 11), (1, 12)])
-    :example => tap_all(tab, ["Settings", "Plain Bob"])
-    :space_key => tab.press_in(lanes, "space")
-  }
-
-  // Sideways, just a few rows fit.
-  tab.resize(568, 320)
-  tab.scroll_by(css(".toolbar"), 0.0, 3000.0)
-  tap_all(tab, ["Settings"])
-  wait(1s)
-  expect not is_row_in_sight(tab)
-  match closing {
-    :close_button => tab.tap("Close")
-    :escape_key => tab.press("escape")
-    :tap_outside => {
-      tab.finger_down(css(".drawer"), 100.0, -20.0)
-      tab.finger_up()
-    }
-  }
-
-  for _ in 0..6 {
-    expect tab.count(css(".drawer")) == 0 and is_row_in_sight(tab)
-    wait(2s)
-  }
-
-  match (Int(opening) + Int(closing)) % 3 {
-    0 => tab.scroll_by(css(".toolbar"), 0.0, -10.0)
-    1 => tab.tap(css("[aria-current] .figures"))
-    else => tab.press("shift")
-  }
-
-  wait(9s)
-  expect not is_row_in_sight(tab)
-}
-
-test "closing the settings leaves the window alone if the bells are silent, or have just stopped" {
-  set_time_limit(2m)
-  tab = open_on_phone(minute_long_course)
-  tab.set_frame_rate(2)
-  tap_all(tab, ["Settings", "Ring each new line", "Close", "Ring it"])
-  tab.scroll_by(css(".toolbar"), 0.0, 400.0)
-  top = tab.bounding_box(lanes).y
-  tap_all(tab, ["Settings"])
-  if each(true, false) {
-    tap_all(tab, [css(".drawer .ring"), "Close"])
-  } else {
-    tap_all(tab, ["Plain Bob"])
-  }
-
-  wait(3s)
-  expect top < -100.0 and tab.bounding_box(lanes).y == top and tab.is_visible("Ring it")
 }

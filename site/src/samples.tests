@@ -22,3 +22,5 @@ pub fn wander(seed: Int, row_count: Int, from: Place? = none) -> Line {
   for i in 1..row_count { places.push((places[i - 1] + dice.below(3) - 1).clamp(0, 5)) }
   snap(places)
 }
+
+pub const hunt_as_method = "/?plait=1234566543211-flowing-0-home-method"

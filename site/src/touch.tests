@@ -1,9 +1,14 @@
 // What a finger does on the sheet: it draws, taps, scrolls or zooms.
 import random
 import test_tabs { BrowserTab, css, wait }
-import ./helpers { as_digits, draw, knotted_path, lanes, open_on_phone, rows, x_of, y_of }
+import ./helpers {
+  as_digits, draw, knotted_path, lanes, loom, on_loom, open_on_phone, rows, x_of, y_of,
+}
 import ./line { snap }
+import ./listener { Listener, heard }
+import ./samples { hunt_as_method }
 import ./sheet
+import ./speaker { Speaker }
 import ./stroke { Drawing }
 
 with test_tabs
@@ -76,6 +81,46 @@ test "two fingers that are lifted where they came down aren't a tap" {
 test "until there's a line, a finger draws anywhere" {
   tab = open_on_phone("/?plait={each("", "5")}-flowing-0-home")
   expect touch(tab, [(5, 5), (4, 6)]) == 0.0 and line(tab, 5) == "555554"
+}
+
+test "a finger draws, a second one is ignored, and an interrupted stroke is forgotten" {
+  tab = open_on_phone("/", size: each((390, 844), (1280, 800)))
+  tab.finger_down(lanes, x_of(1), y_of(1))
+  tab.finger_down(lanes, x_of(6), y_of(8), finger: 2)
+  tab.finger_move(lanes, x_of(5), y_of(9), finger: 2)
+  tab.finger_up(finger: 2)
+  tab.finger_move(lanes, x_of(4), y_of(4))
+  tab.finger_up()
+  expect knotted_path(tab, 1) == [1, 2, 3, 4]
+
+  tab.finger_down(lanes, x_of(6), y_of(1))
+  tab.finger_move(lanes, x_of(3), y_of(4))
+  tab.cancel_touch()
+  expect knotted_path(tab, 1) == [1, 2, 3, 4] and tab.count(css(".whole")) == 6
+}
+
+test "a stray finger sounds nothing while another is holding a bell" with Speaker = Listener {} {
+  tab = open_on_phone("/")
+  tab.finger_down(lanes, x_of(5), y_of(0))
+  tab.finger_down(lanes, x_of(1), y_of(8), finger: 2)
+  tab.finger_up(finger: 2)
+  tab.finger_up()
+  expect heard() == "5"
+}
+
+test "a finger draws on the first lead, and scrolls below it" {
+  tab = open_on_phone(hunt_as_method, size: (390, 1100))
+  tab.finger_down(lanes, x_of(1), y_of(13))
+  tab.finger_move(lanes, x_of(2), y_of(11))
+  tab.finger_up()
+  expect tab.count(css(".knot")) == 11
+
+  (before, top) = (rows(tab), tab.bounding_box(loom).y)
+  (x, y) = on_loom(tab, 3, 12)
+  tab.finger_down(loom, x, y)
+  tab.finger_move(loom, x, y - 200.0)
+  tab.finger_up()
+  expect rows(tab) == before and tab.bounding_box(loom).y < top - 100.0
 }
 
 // How far a point is from straight lines between the knots, in the sheet's units.
