@@ -1,56 +1,14 @@
 import random
 import test_tabs { BrowserTab, css, open_tab, wait }
 import ./helpers {
-  as_digits, draw, knotted_path, lanes, method_switch, open_copied_link, rows, said, tenor_switch,
-  written_path,
+  all_end_in_six, as_digits, draw, knotted_path, lanes, method_switch, open_copied_link, rows, said,
+  tenor_switch, written_path,
 }
 import ./link
 import ./plait { Plait }
-import ./samples { hunt_as_method, longest_line, plain_hunt_rows }
+import ./samples { hunt_as_method, plain_hunt_rows }
 
 with test_tabs
-
-test "the verdict counts the rows, and those that were added" {
-  tab = open_tab("/")
-  expect said(tab)
-    == ["It’s home in the starting order at row 23.", "No order is repeated along the way."]
-  draw(tab, [(1, 1), (4, 4)])
-  expect said(tab)[0] == "It’s home in the starting order at row 7, with 3 added after your line."
-  tab.click("Clear")
-  expect said(tab) == ["There’s nothing to weave until a line is drawn."]
-  expect tab.is_disabled("Weave again")
-}
-
-test "the verdict counts the rows that were snapped" {
-  tab = open_tab("/")
-  draw(tab, [(1, 1), (1, 2), (4, 3), (4, 6)])
-  expect said(tab)[2].starts_with("2 rows were snapped")
-  draw(tab, [(1, 1), (3, 2), (3, 4)])
-  expect said(tab)[2].starts_with("1 row was snapped")
-}
-
-test "without added rows, the plait stops with the line, and the verdict says why it isn't home" {
-  tab = open_tab("/")
-  tab.click("Add rows to get home")
-  draw(tab, [(2, 1), (5, 4)])
-  expect written_path(tab, 2) == [2, 3, 4, 5] and tab.count(css(".finish")) == 0
-  expect said(tab)[0]
-    == "It doesn’t finish in the starting order. For that, your line has to end under bell 2."
-
-  // Only one change has been rung, so the row can't be rounds.
-  draw(tab, [(2, 1), (2, 2)])
-  expect said(tab)[0]
-    .ends_with("The search found no way there, or none that didn’t cost another repeat.")
-}
-
-// The bell leaves 12 orders to fill 20 rows, and the last row is the finish.
-test "the verdict counts the repeats" {
-  tab = open_tab("/")
-  tab.click("Add rows to get home")
-  draw(tab, [(3, 1), (3, 20)])
-  expect said(tab)[1].starts_with("7 rows repeat an earlier order")
-    and tab.count(css(".repeat")) == 7
-}
 
 test "each texture and each new weave moves the others, and leaves the line where it is" {
   tab = open_tab("/")
@@ -127,163 +85,6 @@ test "a method's knots and hollow dots are all in its first lead" {
   tab = open_tab("/?plait=1166-flowing-0-home-method")
   expect knotted_path(tab, 1) == [1, 1, 2, 3] and rows(tab).size == 19
   expect tab.count(css(".slip")) == 2 and tab.count(css(".slip[cy='138'], .slip[cy='165']")) == 2
-}
-
-fn pick_plain_bob() -> BrowserTab {
-  tab = open_tab("/")
-  for control in ["Ring each new line", "Calm", "Plain Bob"] { tab.click(control) }
-  tab
-}
-
-test "Plain Bob is the real method, whatever the texture, and so is its link" {
-  tab = pick_plain_bob()
-  shown = rows(tab)
-  expect tab.is_checked(method_switch) and tab.count(css(".knot")) == 13
-  expect as_digits(written_path(tab, 2)) == longest_line
-  expect [13, 25, 37, 49, 61].map(number => shown[number - 1]).join(" ")
-    == "135264 156342 164523 142635 123456"
-  expect said(tab) == [
-    "It’s home in the starting order at row 61.",
-    "No order is repeated along the way.",
-    "It has 5 leads of 12 changes. In place notation, the lead is x 16 x 16 x 16 x 16 x 16 x 12",
-  ]
-
-  friend = open_copied_link(tab)
-  expect rows(friend) == shown and friend.is_checked(method_switch)
-
-  tab.click("Undo")
-  expect rows(tab).size == 23 and not tab.is_checked(method_switch)
-  tab.click("Redo")
-  wait(1s)
-  tab.reload()
-  expect rows(tab) == shown and tab.is_checked(method_switch)
-}
-
-test "a change hands Plain Bob back to the search, and Undo brings the real one back" {
-  set_time_limit(2m)
-  tab = pick_plain_bob()
-  real = rows(tab)
-  (control, code) = each(
-    ("Dodging", "2112345665434-dodging-0-home-method"),
-    ("Weave again", "2112345665434-calm-1-home-method"),
-    ("Repeat as a method", "2112345665434-calm-0-home"),
-    ("Tenor behind", "2112345665434-calm-0-home-tenor-method"),
-    ("Plain Hunt", "1234566543211-calm-0-home-method"),
-    ("up", "211234566543-calm-0-home-method"),
-  )
-  if control == "up" { tab.press_in(lanes, "up") } else { tab.click(control) }
-  wait(1s)
-  expect rows(tab) != real and tab.address() == "/?plait={code}"
-  tab.click("Undo")
-  expect rows(tab) == real and tab.is_checked(method_switch)
-}
-
-test "Plain Bob outlasts a tap on a bell or a knot, and a click on the texture that's chosen" {
-  tab = pick_plain_bob()
-  real = rows(tab)
-  draw(tab, [(5, 0)])
-  draw(tab, [(3, 5)])
-  tab.click("Calm")
-  expect rows(tab) == real
-}
-
-const is_behind = "The tenor is behind, so every row ends in 6."
-
-fn all_end_in_six(tab: BrowserTab) -> Bool { rows(tab).all(row => row.ends_with("6")) }
-
-test "the tenor is behind once its switch is on, in a plait and in its course" {
-  tab = open_tab("/?plait=12345543211-flowing-0-home")
-  expect not tab.is_checked(tenor_switch) and said(tab).size == 2 and not all_end_in_six(tab)
-  tab.click(tenor_switch)
-  expect rows(tab).size == 11 and all_end_in_six(tab) and tab.count(css(".added, .repeat")) == 0
-  expect said(tab) == [
-    "It’s home in the starting order at row 11.",
-    "No order is repeated along the way.",
-    is_behind,
-  ]
-
-  tab.click(method_switch)
-  expect rows(tab).size == 41 and all_end_in_six(tab) and tab.count(css(".repeat")) == 0
-  expect said(tab)[2].starts_with("It has 4 leads") and said(tab)[3] == is_behind
-}
-
-test "the switch is off at first, and a texture, an example, a method and Clear leave it on" {
-  tab = open_tab("/")
-  expect not tab.is_checked(tenor_switch)
-  for control in ["Ring each new line", tenor_switch, "Stubborn"] { tab.click(control) }
-  expect rows(tab).size == 16 and rows(tab).last() == "123456" and tab.count(css(".repeat")) == 11
-  for control in ["Calm", method_switch, method_switch, "Clear"] {
-    tab.click(control)
-    expect tab.is_checked(tenor_switch) and all_end_in_six(tab) and said(tab).has(is_behind)
-  }
-}
-
-test "a link, a reload, Undo and Redo all bring back the tenor's switch and the same rows" {
-  tab = open_tab("/?plait=12345543211-flowing-0-home-tenor{each("", "-method")}")
-  tab.click("Dodging")
-  first_weave = rows(tab)
-  tab.click("Weave again")
-  behind = rows(tab)
-  expect behind != first_weave and all_end_in_six(tab)
-  friend = open_copied_link(tab)
-  expect rows(friend) == behind and friend.is_checked(tenor_switch)
-
-  tab.click(tenor_switch)
-  free = rows(tab)
-  tab.click("Undo")
-  expect rows(tab) == behind and tab.is_checked(tenor_switch)
-  tab.click("Redo")
-  expect rows(tab) == free and free != behind and not tab.is_checked(tenor_switch)
-  tab.click("Undo")
-  wait(1s)
-  tab.reload()
-  expect rows(tab) == behind and tab.is_checked(tenor_switch)
-}
-
-test "a line that needs the last place is kept, and the verdict says that the tenor gave way" {
-  (code, tenor_path, remark) = each(
-    (
-      "1234566543211-calm-0-home",
-      "6666655666666",
-      "2 of the 13 rows, since your line goes to the last place.",
-    ),
-    ("6543-flowing-0-home", "6543456", "5 of the 7 rows, since your line moves it."),
-  )
-  tab = open_tab("/?plait={code}")
-  bell = Int(code[0]) - '0'
-  line = knotted_path(tab, bell)
-  tab.click(tenor_switch)
-  expect knotted_path(tab, bell) == line and tab.count(css(".slip")) == 0
-  expect as_digits(written_path(tab, 6)) == tenor_path
-  expect said(tab)[2..] == ["The tenor isn’t last in {remark}"]
-}
-
-test "in a method, the verdict counts the tenor's rows through the whole course" {
-  (line, tenor_path) = each(("45654", "6656665666566656"), ("56", "65"))
-  tab = open_tab("/?plait={line}-flowing-0-home-tenor-method")
-  expect as_digits(written_path(tab, 6)) == "{tenor_path}6"
-  count = tenor_path.bytes.count(place => place == '5')
-  expect said(tab)[3]
-    .starts_with("The tenor isn’t last in {count} of the {tenor_path.size + 1} rows")
-}
-
-test "a line that's only drawn in the last place, and snapped short of it, leaves the tenor behind" {
-  tab = open_tab("/?plait=1166-flowing-0-home-tenor")
-  expect all_end_in_six(tab) and said(tab).has(is_behind)
-}
-
-test "Plain Bob's link opens with the tenor's switch off, and picking it turns that off and says so" {
-  linked = open_tab("/?plait=2112345665434-calm-0-home-method-x.16.x.16.x.16.x.16.x.16.x.12")
-  expect as_digits(written_path(linked, 2)) == longest_line
-  expect not linked.is_checked(tenor_switch)
-
-  tab = open_tab("/?plait=123-calm-0-home-tenor", browser: "other")
-  before = rows(tab)
-  for control in ["Ring each new line", "Plain Bob"] { tab.click(control) }
-  expect rows(tab) == rows(linked) and not tab.is_checked(tenor_switch)
-  expect tab.is_visible("Plain Bob moves all six bells, so “Tenor behind” is now off.")
-  tab.click("Undo")
-  expect rows(tab) == before and tab.is_checked(tenor_switch) and tab.is_disabled("Undo")
 }
 
 test "after Weave again, picking Plain Hunt or clearing and drawing it gives the real one" {

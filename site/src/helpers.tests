@@ -81,3 +81,5 @@ pub fn on_loom(tab: BrowserTab, place: Int, row: Int) -> (F64, F64) {
   unit = tab.bounding_box(loom).width / 470.0
   ((32.0 + x_of(place)) * unit, y_of(row) * unit)
 }
+
+pub fn all_end_in_six(tab: BrowserTab) -> Bool { rows(tab).all(row => row.ends_with("6")) }
