@@ -1,4 +1,6 @@
+import test_tabs { open_tab }
 import ./design { Design }
+import ./helpers { as_digits, written_path }
 
 test "every example is legal as it stands, and gets home by itself" (example: Example) {
   design = example.applied_to(Design {})
@@ -17,4 +19,11 @@ test "no example turns a method off, or changes a setting, except that Plain Bob
   is_tenor_behind = design.options.is_tenor_behind and example != :plain_bob
   expect picked.options == Options { ..design.options, is_tenor_behind, variation: 0 }
   expect picked.is_method() == (design.is_method() or example == :plain_bob)
+}
+
+test "an example replaces the line, and is rung" with test_tabs {
+  tab = open_tab("/")
+  tab.click("Treble Bob")
+  expect as_digits(written_path(tab, 1)) == "1212343456566565434321211"
+  expect tab.is_visible("Stop")
 }

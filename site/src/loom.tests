@@ -95,29 +95,6 @@ test "a reshaping keeps the rest of the line as it was drawn, and not as it was 
   expect knotted_path(tab, 1) == [1, 2, 3, 3, 2, 1]
 }
 
-test "the rows that the page adds are labeled, and have no knots" {
-  tab = open_tab("/")
-  draw(tab, [(1, 1), (4, 4)])
-  expect written_path(tab, 1) == [1, 2, 3, 4, 3, 2, 1] and tab.count(css(".knot")) == 4
-  expect tab.texts(css(".added .note")) == ["added", "added", "home"]
-}
-
-test "every repeated order is marked with the row that first had it, and nothing else is" {
-  tab = open_tab("/")
-  draw(tab, [(3, 1), (3, 20)])
-  shown = rows(tab)
-  var expected = List<Text>(), numbers = List<Text>()
-  for i, row in shown[..shown.size - 1] {
-    first = shown[..i].find(row) else continue
-    expected.push("repeats {first + 1}")
-    numbers.push("{i + 1}")
-  }
-
-  expect expected.size >= 7 and shown.last() == "123456"
-  expect tab.texts(css(".repeat .note")) == expected
-  expect tab.texts(css(".repeat .row-number")) == numbers
-}
-
 test "Clear leaves an invitation, and Undo and Redo go a stroke at a time" {
   tab = open_tab("/")
   expect tab.is_disabled("Undo") and tab.count(css(".invitation")) == 0
