@@ -12,7 +12,7 @@ test "the first screen shows a plait that starts and ends in rounds" {
   expect tab.texts(css(".finish .note")) == ["home"]
 }
 
-test "the switch and the verdict, or its button, come before the longest course or beside its top" {
+test "the method's switch and the verdict, or its button, are above the longest course or beside it" {
   set_time_limit(2m)
   tab = open_tab("/?plait={longest_line}-calm-0-home-method")
   for width in [390, 800, 1280] {

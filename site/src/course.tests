@@ -5,7 +5,7 @@ import ./samples { hunt_as_method, plain_hunt_rows }
 
 with test_tabs
 
-test "a method has no added rows, and they're back when the switch is turned off" {
+test "a method has no added rows, and they're back when the method's switch is turned off" {
   tab = open_tab("/?plait=23434345-flowing-0-home")
   before = rows(tab)
   expect before.join(" ")
@@ -21,7 +21,7 @@ test "a method has no added rows, and they're back when the switch is turned off
   expect tab.is_enabled("Add rows to get home")
 }
 
-test "flipping the switch is one step for Undo and Redo" {
+test "flipping the method's switch is one step for Undo and Redo" {
   tab = open_tab("/?plait=123-calm-0-open")
   tab.click(method_switch)
   course = rows(tab)
@@ -48,7 +48,7 @@ test "Plain Hunt and Treble Bob give six leads with no repeat, however often the
   }
 }
 
-test "with the switch off again, Plain Hunt is its own 13 rows" {
+test "with the method's switch off again, Plain Hunt is its own 13 rows" {
   tab = open_tab(hunt_as_method)
   tab.click(method_switch)
   expect rows(tab).join(" ") == plain_hunt_rows

@@ -11,7 +11,7 @@ test "every example is legal as it stands, and gets home by itself" (example: Ex
   expect (design.plait().repeat_count() > 0) == (example == :stubborn)
 }
 
-test "no example turns a method off, or changes a setting, except that Plain Bob frees the tenor" (
+test "an example resets the weave's number and keeps the settings, but for Plain Bob's two switches" (
   example: Example,
   design: Design,
 ) {

@@ -169,7 +169,7 @@ fn next_rows(line: Line, rows: [Row], is_tenor_behind: Bool) -> List<Row> {
   found.filter(row => row.place_of(6) == farthest)
 }
 
-// The slow model with the switch on. It tries every way of going on from `rows` to rounds, in just
+// The slow model for added rows. It tries every way of going on from `rows` to rounds, in just
 // `rows_left` more rows and with no repeat.
 fn can_get_home(line: Line, is_tenor_behind: Bool, edit rows: List<Row>, rows_left: Int) -> Bool {
   for next in next_rows(line, rows, is_tenor_behind) {
@@ -308,7 +308,7 @@ test "on cramped lines, a slower search that backtracks can't avoid the repeats 
   expect flawed_count >= 10
 }
 
-test "turning the switch on never costs a repeat, or adds rows to a plait that was as good without" {
+test "allowing added rows never costs a repeat, or lengthens a plait that was as good without them" {
   set_time_limit(2m)
   var home_count = 0
   for seed in 0..120 {

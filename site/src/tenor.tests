@@ -25,7 +25,7 @@ test "the tenor is behind once its switch is on, in a plait and in its course" {
   expect said(tab)[2].starts_with("It has 4 leads") and said(tab)[3] == is_behind
 }
 
-test "the switch is off at first, and a texture, an example, a method and Clear leave it on" {
+test "the tenor's switch is off at first, and a texture, an example, a method and Clear leave it on" {
   tab = open_tab("/")
   expect not tab.is_checked(tenor_switch)
   for control in ["Ring each new line", tenor_switch, "Stubborn"] { tab.click(control) }
