@@ -1,6 +1,7 @@
-import test_tabs { open_tab }
+import test_tabs { css, open_tab, wait }
 import ./design { Design }
-import ./helpers { as_digits, written_path }
+import ./helpers { as_digits, rows, written_path }
+import ./samples { hunt_as_method, plain_hunt_rows }
 
 test "every example is legal as it stands, and gets home by itself" (example: Example) {
   design = example.applied_to(Design {})
@@ -26,4 +27,25 @@ test "an example replaces the line, and is rung" with test_tabs {
   tab.click("Treble Bob")
   expect as_digits(written_path(tab, 1)) == "1212343456566565434321211"
   expect tab.is_visible("Stop")
+}
+
+test "an example replaces a link's own lead, even on the same line" with test_tabs {
+  address = "{hunt_as_method}-x.16.x.16.x.16.x.16.x.16.x.16"
+  tab = open_tab(address)
+  expect rows(tab).size == 13 and tab.count(css(".lead-end")) == 1
+  tab.click("Plain Hunt")
+  wait(1s)
+  expect tab.address() == hunt_as_method
+  expect rows(tab).size == 73 and tab.count(css(".lead-end")) == 6
+  tab.click("Undo")
+  wait(1s)
+  expect rows(tab).size == 13 and tab.address() == address and tab.is_disabled("Undo")
+}
+
+test "the example that's already shown is rung, and leaves nothing to undo" with test_tabs {
+  tab = open_tab("/?plait=1234566543211-flowing-0-home")
+  expect rows(tab).join(" ") == plain_hunt_rows
+  tab.click("Plain Hunt")
+  wait(1s)
+  expect tab.is_visible("Stop") and tab.count(css(".struck")) == 1 and tab.is_disabled("Undo")
 }

@@ -83,3 +83,5 @@ pub fn on_loom(tab: BrowserTab, place: Int, row: Int) -> (F64, F64) {
 }
 
 pub fn all_end_in_six(tab: BrowserTab) -> Bool { rows(tab).all(row => row.ends_with("6")) }
+
+pub const notice = css(".toasts [data-kind]")

@@ -3,7 +3,8 @@
 import random
 import test_tabs { BrowserTab, css, role, wait }
 import ./helpers {
-  begin_stroke, draw, lanes, method_switch, open_on_phone, rows, said, tenor_switch, x_of, y_of,
+  begin_stroke, draw, lanes, method_switch, notice, open_on_phone, rows, said, tenor_switch, x_of,
+  y_of,
 }
 import ./listener { Listener }
 import ./samples { hunt_as_method }
@@ -21,8 +22,6 @@ const methods: List<Text> = [
 
 // This has a verdict that's about as long as one can be.
 const long_verdict: Text = "16{"1".repeat(58)}6-calm-0-home-tenor-method"
-
-const notice = css(".toasts [data-kind]")
 
 fn check_bells(tab: BrowserTab) {
   bells = tab.bounding_boxes(css(".bell .body"))
@@ -101,6 +100,14 @@ test "the sheet stays where it is when it grows while the verdict is in sight" {
   tab.point_at(lanes, x_of(1), y_of(26))
   tab.pointer_up()
   expect tab.count(css(".knot")) == 26 and tab.bounding_box(lanes).y == top
+}
+
+// The pauses keep two taps in one place from counting as a double tap.
+fn tap_all(tab: BrowserTab, controls: [Text]) {
+  for control in controls {
+    wait(1s)
+    tab.tap(control)
+  }
 }
 
 // A click by itself would scroll to its target.
@@ -207,15 +214,25 @@ test "the settings end with a method's verdict, and a plait that's rung once has
   }
 }
 
-const minute_long_course = "/?plait=12345543211-flowing-0-home-tenor-method"
-
-// The pauses keep two taps in one place from counting as a double tap.
-fn tap_all(tab: BrowserTab, controls: [Text]) {
-  for control in controls {
-    wait(1s)
-    tab.tap(control)
+test "the settings stay open when their help is closed, and when their link is copied" {
+  code = "123-calm-0-home-method"
+  tab = open_on_phone("/?plait={code}")
+  tap_all(tab, ["Verdict", css(".drawer button", text: "How it works")])
+  expect tab.is_visible(css(".help"))
+  if each(true, false) {
+    tap_all(tab, [css(".help [aria-label=Close]")])
+  } else {
+    tab.press("escape")
   }
+
+  expect tab.count(css(".help")) == 0 and tab.is_visible(css(".drawer"))
+
+  tap_all(tab, [css(".drawer button", text: "Copy link")])
+  expect tab.copied()?.ends_with("/?plait={code}") == true
+  expect tab.is_visible("The link to this plait is copied.") and tab.is_visible(css(".drawer"))
 }
+
+const minute_long_course = "/?plait=12345543211-flowing-0-home-tenor-method"
 
 fn is_row_in_sight(tab: BrowserTab) -> Bool {
   row = tab.bounding_box(css("[aria-current]"))

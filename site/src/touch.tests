@@ -2,7 +2,8 @@
 import random
 import test_tabs { BrowserTab, css, wait }
 import ./helpers {
-  as_digits, draw, knotted_path, lanes, loom, on_loom, open_on_phone, rows, x_of, y_of,
+  as_digits, begin_stroke, draw, knotted_path, lanes, loom, on_loom, open_on_phone, rows, x_of,
+  y_of,
 }
 import ./line { snap }
 import ./listener { Listener, heard }
@@ -76,6 +77,37 @@ test "two fingers that are lifted where they came down aren't a tap" {
   tab.finger_down(lanes, x_of(6), y_of(12), finger: 2)
   for finger in each([1, 2], [2, 1]) { tab.finger_up(finger: finger) }
   expect is_untouched(tab)
+}
+
+test "a finger that slips a little still taps, unless Escape or Undo comes before it's lifted" {
+  tab = open_on_phone("/?plait=123-calm-0-home")
+  pixel = 288.0 / tab.bounding_box(lanes).width
+  tab.finger_down(lanes, x_of(6), y_of(6))
+  tab.finger_move(lanes, x_of(6) - 4.0 * pixel, y_of(6))
+  tab.finger_up()
+  wait(1s)
+  expect line(tab, 1) == "123456" and tab.is_visible("Stop")
+
+  for (key, left) in [("escape", "123456"), ("ctrl+z", "123")] {
+    tab.finger_down(lanes, x_of(1), y_of(12))
+    tab.press(key)
+    tab.finger_up()
+    wait(1s)
+    expect line(tab, 1) == left and tab.is_visible("Ring it")
+  }
+
+  expect tab.is_disabled("Undo")
+}
+
+test "a mouse draws while a finger is resting, and the finger then doesn't tap" {
+  tab = open_on_phone("/?plait=123-calm-0-home")
+  tab.finger_down(lanes, x_of(6), y_of(12))
+  begin_stroke(tab, [(3, 3), (4, 4)])
+  is_finger_lifted_first = each(true, false)
+  if is_finger_lifted_first { tab.finger_up() }
+  tab.pointer_up()
+  if not is_finger_lifted_first { tab.finger_up() }
+  expect line(tab, 1) == "1234"
 }
 
 test "until there's a line, a finger draws anywhere" {

@@ -2,7 +2,7 @@
 import random
 import test_tabs { BrowserTab, css, open_tab, wait }
 import ./helpers {
-  all_end_in_six, draw, knotted_path, lanes, open_copied_link, rows, said, tenor_switch,
+  all_end_in_six, draw, knotted_path, lanes, notice, open_copied_link, rows, said, tenor_switch,
 }
 import ./link
 import ./plait { Plait }
@@ -170,4 +170,43 @@ test "a change that's undone doesn't send Weave again back to where it has looke
   expect rows(tab) == before
   tab.click("Weave again")
   expect rows(tab) != before
+}
+
+test "after weave 65,535, Weave again goes round to the first" {
+  tab = open_tab("/?plait=1234566543211-flowing-65535-home")
+  tab.click("Weave again")
+  wait(1s)
+  expect tab.address() == "/?plait=1234566543211-flowing-0-home"
+  expect rows(tab).join(" ") == plain_hunt_rows
+}
+
+test "a reload forgets where Weave again has looked, and undoing what it found doesn't" {
+  tab = open_tab("/?plait=233223-flowing-0-home")
+  expect not reweaves_within(tab, 1)
+  tab.reload()
+  expect not reweaves_within(tab, 1)
+  for _ in 0..2 {
+    tab.click("Weave again")
+    wait(1s)
+    expect tab.address() == "/?plait=233223-flowing-10-home"
+    expect rows(tab).join(" ") == "123456 132546 132564 123654 123645 132465 123456"
+    tab.click("Undo")
+    wait(1s)
+    expect tab.address() == "/?plait=233223-flowing-0-home"
+  }
+}
+
+test "a line of one row has nothing to weave again, and one step is enough" {
+  address = "/?plait=3-flowing-0-home-tenor-method"
+  tab = open_tab(address)
+  tab.press("w")
+  wait(1s)
+  expect rows(tab) == ["123456"] and tab.is_visible(css(".invitation"))
+  expect tab.is_disabled("Weave again") and tab.is_disabled("Undo")
+  expect tab.address() == address and tab.count(notice) == 0
+
+  tab.press_in(lanes, "down")
+  expect not tab.is_visible(css(".invitation")) and tab.is_enabled("Weave again")
+  expect rows(tab) == ["123456", "213546", "123456"]
+  expect said(tab).has("It has 2 leads of 1 change. In place notation, the lead is 36")
 }
