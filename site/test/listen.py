@@ -5,22 +5,15 @@ A page test stops at the Speaker port, so this is what checks the real speaker. 
 by its note, as a listener would.
 """
 import cmath
-import contextlib
-import http.server
 import json
 import math
-import os
 import queue
-import shutil
-import signal
-import subprocess
 import sys
-import tempfile
-import threading
 import urllib.parse
 from pathlib import Path
 
-SITE = Path(os.environ["SITE"])
+import harness
+
 MICROPHONE = Path(__file__).with_name("microphone.js")
 
 # The strongest tone of each bell from 1 to 6, in hertz.
@@ -38,15 +31,12 @@ LEAST_RISE = 0.03
 reports = queue.Queue()
 
 
-class Host(http.server.SimpleHTTPRequestHandler):
+class RecordingHost(harness.Host):
     """Serves the built site with the microphone in it, and takes the recording."""
-
-    def __init__(self, *args):
-        super().__init__(*args, directory=SITE)
 
     def do_GET(self):
         if self.path.startswith("/?"):
-            page = (SITE / "index.html").read_text(encoding="utf-8")
+            page = (harness.SITE / "index.html").read_text(encoding="utf-8")
             self.reply("text/html", page.replace("<head>", '<head><script src="/microphone.js"></script>'))
         elif self.path == "/microphone.js":
             self.reply("text/javascript", MICROPHONE.read_text(encoding="utf-8"))
@@ -64,31 +54,15 @@ class Host(http.server.SimpleHTTPRequestHandler):
         self.end_headers()
         self.wfile.write(text.encode())
 
-    def log_message(self, *args):
-        pass
 
-
-def find_chromium():
-    names = [os.environ.get("CHROME"), os.environ.get("CHROME_PATH"), "chromium", "chromium-browser", "google-chrome"]
-    return next(filter(None, map(shutil.which, filter(None, names))), None) or sys.exit("Chromium wasn't found")
-
-
-def record(port, **settings):
+def record(site, **settings):
     query = urllib.parse.urlencode({"plait": PLAIT, **settings}, doseq=True)
-    with tempfile.TemporaryDirectory(ignore_cleanup_errors=True) as profile:
-        command = [find_chromium(), "--headless", f"--user-data-dir={profile}", "--disable-background-networking"]
-        if os.environ.get("STET_NO_BROWSER_SANDBOX") == "1":
-            command.append("--no-sandbox")
-        command += ["--remote-debugging-port=0", f"http://127.0.0.1:{port}/?{query}"]
-        browser = subprocess.Popen(command, stdout=subprocess.DEVNULL, stderr=subprocess.DEVNULL, start_new_session=True)
+    with harness.chromium() as browser:
+        browser.open_tab(f"{site}?{query}")
         try:
             report = reports.get(timeout=120)
         except queue.Empty:
             sys.exit("no recording came from Chromium")
-        finally:
-            with contextlib.suppress(ProcessLookupError):
-                os.killpg(browser.pid, signal.SIGKILL)
-            browser.wait()
     if "error" in report:
         sys.exit(report["error"])
     return report
@@ -119,11 +93,11 @@ def expect(is_true, complaint):
         sys.exit(complaint)
 
 
-def check(port, notes, press, pace, rate):
+def check(site, notes, press, pace, rate):
     # Two rows take thirteen beats, and the recording goes on for a few beats after the last row.
     beat = 120 / (pace * 13)
     beat_count = 80
-    report = record(port, press=press, pace=pace, rate=rate, seconds=math.ceil(beat_count * beat) + 1)
+    report = record(site, press=press, pace=pace, rate=rate, seconds=math.ceil(beat_count * beat) + 1)
     left, right = report["left"], report["right"]
     both = [(a + b) / 2 for a, b in zip(left, right)]
     case = f"{', '.join(press)} at {pace} rows a minute"
@@ -154,10 +128,10 @@ def check(port, notes, press, pace, rate):
     print(f"{case}: heard {heard}, peaking at {peak:.2f}")
 
 
-def check_slow_start(port, warm_up, blow_counts):
+def check_slow_start(site, warm_up, blow_counts):
     """Rings the whole plait on a sound card that takes this many milliseconds to start."""
     beat = 120 / (40 * 13)
-    times = record(port, press="Ring it", pace=40, rate=8_000, seconds=18, warm_up=warm_up)["bookings"]
+    times = record(site, press="Ring it", pace=40, rate=8_000, seconds=18, warm_up=warm_up)["bookings"]
     closest = min(later - earlier for earlier, later in zip(times, times[1:]))
     case = f"after {warm_up} ms of warming up"
     expect(closest > 0.89 * beat, f"{case}: two bells clash, {closest * 1000:.0f} ms apart")
@@ -166,17 +140,16 @@ def check_slow_start(port, warm_up, blow_counts):
 
 
 def main():
-    host = http.server.ThreadingHTTPServer(("127.0.0.1", 0), Host)
-    threading.Thread(target=host.serve_forever, daemon=True).start()
+    site = harness.serve(RecordingHost)
 
     # Choosing a voice wakes it, so the later cases have the other voice's sounds at hand too.
-    check(host.server_port, TOWER_NOTES, ["Ring it"], pace=40, rate=48_000)
-    check(host.server_port, HAND_NOTES, ["Tower bells", "Handbells", "Ring it"], pace=40, rate=44_100)
-    check(host.server_port, TOWER_NOTES, ["Handbells", "Tower bells", "Ring it"], pace=70, rate=44_100)
+    check(site, TOWER_NOTES, ["Ring it"], pace=40, rate=48_000)
+    check(site, HAND_NOTES, ["Tower bells", "Handbells", "Ring it"], pace=40, rate=44_100)
+    check(site, TOWER_NOTES, ["Handbells", "Tower bells", "Ring it"], pace=70, rate=44_100)
 
     # The plait has 66 blows. Those of the first three seconds can't all be made up.
-    check_slow_start(host.server_port, 400, blow_counts=[66])
-    check_slow_start(host.server_port, 3000, blow_counts=range(53, 66))
+    check_slow_start(site, 400, blow_counts=[66])
+    check_slow_start(site, 3000, blow_counts=range(53, 66))
 
 
 main()
