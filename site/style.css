@@ -241,7 +241,7 @@ h2 { margin: 0; font: 1.35rem var(--font-heading) }
 /* Shapes come and go during a stroke, so the pointer must hold on to the sheet itself. */
 .lanes * { pointer-events: none }
 
-/* This covers the sheet below a method's first lead, where no pointer draws. */
+/* src/press.stet takes no stroke below a method's first lead. This keeps the crosshair and the focus away too. */
 .later-leads { position: absolute; inset: calc(var(--from) * var(--unit)) 0 0 }
 
 .lanes path { stroke-linecap: round; stroke-linejoin: round }

@@ -6,6 +6,7 @@ import ./controls {
 }
 import ./keys
 import ./loom { Loom }
+import ./pointer
 import ./ringing
 import ./speaker { Speaker, WebAudio }
 import ./studio
@@ -27,8 +28,7 @@ view Page() {
     class="page dark"
     class.method={studio.current.is_method()}
     on.keydown={keys.press_anywhere(event)}
-    // The browser scrolls and zooms with any finger or stylus, except during a stroke.
-    on.touchmove={if studio.is_pen_down { event.prevent_default() }}
+    on.touchmove={pointer.hold_page_still(event)}
   >
     <div class="desk">
       <header class="intro">

@@ -4,7 +4,7 @@ import ./method
 import ./plait { Plait }
 import ./row { Bell, Change, Place, bell_count }
 import ./search { Options }
-import ./stroke { Drawing, Point, max_drawn_rows }
+import ./stroke { Drawing, max_drawn_rows }
 
 // The line is rung once, or repeated as a method. A method's lead is searched for or given.
 pub type Form = once | searched_lead | given_lead(List<Change>)
@@ -23,14 +23,6 @@ pub fn Design.is_method(self) -> Bool { @form is not :once }
 // The number of changes in a lead, if the line is repeated and there's anything to repeat.
 pub fn Design.lead_length(self) -> Int? {
   if @is_method() and @drawing.size >= 2 { @drawing.size - 1 } else { none }
-}
-
-// Only a method's first lead is drawn on.
-pub fn Design.takes_stroke_from(self, start: Point) -> Bool {
-  claim result == not (@is_method() and 2 <= @drawing.size <= start.row())
-
-  length = @lead_length() else return true
-  start.row() <= length
 }
 
 // Any real change hands a given lead back to the search.

@@ -1,5 +1,6 @@
 // The keyboard, with which a line can be drawn a step at a time.
 import widgets/shortcuts { Command }
+import ./pointer
 import ./ringing
 import ./row { Bell, rounds }
 import ./stroke { Drawing }
@@ -67,7 +68,7 @@ fn obey(request: Request, event: KeyEvent) {
     :go_back => studio.go_back()
     :go_forward => studio.go_forward()
     :stop => {
-      studio.drop_pen()
+      pointer.forget_all()
       ringing.stop()
     }
   }

@@ -3,11 +3,12 @@ import browser
 import ./bells { Bells }
 import ./figures { Figures }
 import ./keys
+import ./pointer
 import ./ringing
 import ./score { Blow }
 import ./sheet
 import ./strands { Knots, LoneStrand, Slips, Strands }
-import ./stroke { Point, max_drawn_rows }
+import ./stroke { max_drawn_rows }
 import ./studio
 
 // There's always room to go on below the line, until it's as long as it can be. The sheet doesn't
@@ -15,37 +16,15 @@ import ./studio
 live open_rows = (max(studio.line.size, studio.current.drawing.size) + 6).clamp(28, max_drawn_rows)
 live row_count = max(@open_rows, studio.plait.rows.size)
 
-fn point_of(event: PointerEvent) -> Point {
-  scale = F64(sheet.width) / event.width
-  sheet.point_at(event.x * scale, event.y * scale)
-}
-
-fn start_stroke(event: PointerEvent) {
-  if event.touch {
-    is_first = browser.event_of(event.handle)?.as<browser.PointerEvent>()?.is_primary == true
-    studio.put_finger_down(event.id, point_of(event), is_first)
-  } else if event.button == 0 {
-    studio.put_pen_down(event.id, point_of(event))
-  }
-}
-
-// A touch can't be canceled if the page is still gliding after a swipe. It only stops the page.
-fn ignore_end_of_glide(touch: browser.Event?) {
-  if touch?.cancelable == false { studio.drop_tap() }
-}
-
-fn finish_stroke(event: PointerEvent) {
-  match studio.lift_pen(event.id) {
+fn finish_press(event: PointerEvent) {
+  stroke = pointer.lift(event, studio.current) else return
+  is_changed = studio.draw(stroke)
+  if stroke.tapped_bell() is some(bell) {
+    ringing.toll(bell)
+  } else if is_changed {
     // The window stays where it is, since the next stroke may go on from here.
-    :drew => ringing.ring_new_line(should_follow: false)
-    :tapped(bell) => ringing.toll(bell)
-    :nothing => {}
+    ringing.ring_new_line(should_follow: false)
   }
-}
-
-// A long press or a Ctrl-click would open a menu, which swallows the end of the stroke.
-fn keep_menu_shut(event: PointerEvent) {
-  if studio.is_pressed { event.prevent_default() }
 }
 
 pub view Loom() {
@@ -65,18 +44,18 @@ pub view Loom() {
       role="application"
       aria-label="The sheet. Press 1 to 6 to start a bell’s line, and the arrow keys to draw it."
       on.keydown={keys.press_on_sheet(event)}
-      on.pointerdown={start_stroke(event)}
-      on.pointermove={studio.move_pen(event.id, point_of(event))}
-      on.pointerup={finish_stroke(event)}
-      on.pointercancel={studio.lose_pen(event.id)}
-      on.touchstart={ignore_end_of_glide(browser.event_of(event.handle))}
-      on.contextmenu={keep_menu_shut(event)}
+      on.pointerdown={pointer.put_down(event, studio.current)}
+      on.pointermove={pointer.move(event)}
+      on.pointerup={finish_press(event)}
+      on.pointercancel={pointer.cancel(event)}
+      on.touchstart={pointer.ignore_end_of_glide(browser.event_of(event.handle))}
+      on.contextmenu={pointer.keep_menu_shut(event)}
     >
       for row in 1..@open_rows { <path class="pegs" d={sheet.pegs(row)}/> }
       <Picture/>
       <Bells own_bell={studio.bell} strike_counts={ringing.strike_counts}/>
       if ringing.blow is some(blow) { <Bead key={(blow.row, blow.place)} blow={blow}/> }
-      <polyline class="ink" points={sheet.polyline(studio.ink)}/>
+      <polyline class="ink" points={sheet.polyline(pointer.stroke?.points else [])}/>
     </svg>
     if studio.current.lead_length() is some(length) {
       <div class="later-leads" style.--from={sheet.height(length + 1)}></div>

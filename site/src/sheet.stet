@@ -86,20 +86,19 @@ fn along_strand(path: [Place], row: Int, share: F64) -> Point {
   point_at(x, y)
 }
 
-// Whether two points are within half a place's width of each other, in any direction.
-pub fn are_near(a: Point, b: Point) -> Bool {
+// How far apart two points are, in any direction, in widths of a place.
+pub fn distance(a: Point, b: Point) -> F64 {
   across = a.across - b.across
   down = (a.down - b.down) * F64(row_height) / F64(lane_width)
-  (across * across + down * down).sqrt() <= 0.5
+  (across * across + down * down).sqrt()
 }
 
-// A swipe can look just like a stroke, so only where a finger comes down says whether it draws.
-// It does from the bells, the first row or the line, and from anywhere until there's a line.
-pub fn lets_finger_draw(line: [Place], start: Point) -> Bool {
-  if line.size <= 1 or start.row() == 0 { return true }
-  for row in 0..line.size - 1 {
+// Whether a strand's curve comes within this distance of a point.
+pub fn is_near_strand(path: [Place], point: Point, reach: F64) -> Bool {
+  for row in 0..path.size - 1 {
     for step in 0..=steps_in_a_row {
-      if are_near(start, along_strand(line, row, F64(step) / F64(steps_in_a_row))) { return true }
+      on_curve = along_strand(path, row, F64(step) / F64(steps_in_a_row))
+      if distance(point, on_curve) <= reach { return true }
     }
   }
 

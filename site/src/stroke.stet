@@ -1,7 +1,7 @@
 // A stroke is one movement of the pen, from when it's put down. It turns into a place for each row
 // that it passes. Those places needn't be legal, since snapping comes afterward.
 import ./line { snap }
-import ./row { Place, bell_count }
+import ./row { Bell, Place, bell_count }
 
 // Rounds and then sixty changes, which is the length of a plain course of Plain Bob.
 pub const max_drawn_rows = 61
@@ -51,6 +51,11 @@ pub fn Stroke.tip(self) -> Point {
   claim identical(some(result), @points.last())
 
   @points[@points.size - 1]
+}
+
+// A stroke that never gets below the first row is a tap on the bell where it ends.
+pub fn Stroke.tapped_bell(self) -> Bell? {
+  if @points.all(point => point.row() == 0) { @tip().place() + 1 } else { none }
 }
 
 // Whether the pen was ever in this row, or on both sides of it.

@@ -7,6 +7,7 @@ import ./helpers {
 }
 import ./line { snap }
 import ./listener { Listener, heard }
+import ./press
 import ./samples { hunt_as_method }
 import ./sheet
 import ./speaker { Speaker }
@@ -231,13 +232,13 @@ test "around any line, a finger draws from within half a place, and from no furt
   }
 
   if 20.0 < distance < 28.0 { return }
-  expect sheet.lets_finger_draw(places, sheet.point_at(x, y)) == (distance < 24.0)
+  expect press.lets_finger_draw(places, sheet.point_at(x, y)) == (distance < 24.0)
 }
 
 test "the reach is 24 units, beside the line and all round its end" {
   (x, y) = each((1.0, 0.0), (-1.0, 0.0), (0.0, 1.0), (0.6, 0.8))
   for (reach, draws) in [(23.9, true), (24.1, false)] {
     point = sheet.point_at(x_of(3) + reach * x, y_of(4) + reach * y)
-    expect sheet.lets_finger_draw([2, 2, 2, 2], point) == draws
+    expect press.lets_finger_draw([2, 2, 2, 2], point) == draws
   }
 }
