@@ -1,9 +1,10 @@
 // A design is everything that someone chooses. The plait follows from it, and is always the same.
 import ./line { snap, snapping_keeps_a_step }
 import ./method
+import ./options { Options }
 import ./plait { Plait }
 import ./row { Bell, Change, Place, bell_count }
-import ./search { Options }
+import ./search
 import ./stroke { Drawing, max_drawn_rows }
 
 // The line is rung once, or repeated as a method. A method's lead is searched for or given.

@@ -1,7 +1,7 @@
 // Lines to start from.
 import ./design { Design }
 import ./link
-import ./search { Options }
+import ./options { Options }
 import ./stroke { Drawing }
 
 // Each line is written as the bell's place in every row, counted from 1.

@@ -2,8 +2,8 @@
 // tenor is behind. A method's code goes on with "-method", and then with its lead if that was
 // given, as in "123-calm-0-home-method-x.16".
 import ./design { Design, Form }
+import ./options { Options }
 import ./row { Change, Place }
-import ./search { Options }
 import ./stroke { Drawing }
 import ./texture { Texture }
 

@@ -6,9 +6,9 @@
 // Every start gets a quick try, and in each later heat the most promising get a more careful one.
 import random
 import ./line { Line }
+import ./options { Options }
 import ./orders { families, order_after, order_count, rounds_order }
 import ./row { Change }
-import ./search { Options }
 
 // Each heat has this many times fewer starts than the last, and keeps as many times more weaves.
 const narrowing = 4
@@ -84,8 +84,7 @@ fn Search.new(line: Line, options: Options) -> Search {
   can_get_home[last][rounds_order] = true
   for row in reverse 0..last {
     for change in line.changes_into(row + 1, options.is_tenor_behind) {
-      whim = if options.variation == 0 { 0 } else { dice.below(15) }
-      choices[row].push(Choice { change, whim })
+      choices[row].push(Choice { change, whim: dice.below(options.max_whim() + 1) })
       for order in 0..order_count {
         if can_get_home[row + 1][order_after(order, change)] { can_get_home[row][order] = true }
       }

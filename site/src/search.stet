@@ -5,10 +5,10 @@
 // way would have missed. So a flawed weave is tried again a few times, with more left to chance.
 import random
 import ./line { Line }
+import ./options { Options }
 import ./orders { order_after, order_count, rounds_order }
 import ./plait { Plait }
-import ./row { Bell, Change, tenor }
-import ./texture { Texture }
+import ./row { Change }
 
 // Six changes can bring any order back to rounds. The other two leave room to step around a repeat.
 pub const max_added_rows = 8
@@ -17,26 +17,6 @@ pub const max_added_rows = 8
 // The same goes for any line when two bells are held.
 fn max_attempts(line: Line, options: Options) -> Int {
   max(8, 128 / line.places.size) * (if options.holds_two_bells(line.bell()) { 3 } else { 1 })
-}
-
-pub data Options {
-  texture: Texture = :flowing,
-
-  // Variation 0 follows the texture strictly, and each of the others is a different roll of the
-  // dice.
-  variation: u16 = 0,
-
-  // Whether rows may be added after the line's end, so as to finish in rounds.
-  brings_home: Bool = true,
-
-  // Whether bell 6 rings last wherever the line lets it.
-  is_tenor_behind: Bool = false,
-}
-
-// Holding the tenor as well as the drawn bell leaves a fifth of the orders. A good weave is then
-// harder to find, and each try costs less, so the searches work harder.
-pub fn Options.holds_two_bells(self, drawn_bell: Bell?) -> Bool {
-  @is_tenor_behind and drawn_bell != tenor
 }
 
 pub fn weave(line: Line, options: Options) -> Plait {
@@ -123,8 +103,8 @@ type Search {
   // How awkward each change is after each other one.
   awkwardness: List<List<Int>>,
 
-  // The most that chance adds to the cost of a change.
-  whim: Int,
+  // The options' own, and more at each attempt.
+  max_whim: Int,
   dice: random.Rng,
 }
 
@@ -133,7 +113,7 @@ fn Search.new(options: Options, attempt_number: Int) -> Search {
   Search {
     layers: [[start]],
     awkwardness: options.texture.awkwardness_table(),
-    whim: (if options.variation == 0 { 0 } else { 14 }) + 8 * attempt_number,
+    max_whim: options.max_whim() + 8 * attempt_number,
     dice: random.stream(options.variation, attempt_number),
   }
 }
@@ -142,7 +122,7 @@ fn Search.new(options: Options, attempt_number: Int) -> Search {
 fn Search.advance(edit self, allowed: [Change], may_finish: Bool = false) {
   depth = @layers.size - 1
   var whims = List<Int>()
-  for _ in allowed { whims.push(@dice.below(@whim + 1)) }
+  for _ in allowed { whims.push(@dice.below(@max_whim + 1)) }
 
   var best: List<Step?> = List.filled(order_count, none)
   var heard_by = List.filled(order_count, -1)

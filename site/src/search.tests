@@ -1,6 +1,7 @@
 import ./line { snap }
 import ./row { Place, Row, rounds }
 import ./samples { figures, plain_hunt_rows, wander }
+import ./texture { Texture }
 
 const as_drawn = Options { brings_home: false }
 const tenor_behind = Options { is_tenor_behind: true }

@@ -3,8 +3,8 @@ import extra/undo
 import widgets/toasts
 import ./design { Design, welcome }
 import ./examples { Example }
+import ./options { Options }
 import ./pointer
-import ./search { Options }
 import ./stroke { Drawing, Stroke }
 import ./texture { Texture }
 
