@@ -4,7 +4,13 @@
 // last lead, which ends in rounds, from each order that it could start in. That order settles how
 // many leads there are and which orders are of one family, so repeats can be counted row by row.
 // Every start gets a quick try, and in each later heat the most promising get a more careful one.
+//
+// Careful: a link holds no rows, so every link that has been shared depends on just what this
+// finds. That takes in each number here and in options.stet and texture.stet, the way that ties are
+// broken, the order of the changes and the numbering of the orders, and the order of the dice
+// rolls. link.tests checks that links open the rows that they always have.
 import random
+import ./layers { Step, changes_to, walk_back }
 import ./line { Line }
 import ./options { Options }
 import ./orders { families, order_after, order_count, rounds_order }
@@ -98,15 +104,12 @@ fn Search.starts(self) -> List<Int> {
   List.filled_by(order_count, order => order).filter(order => @can_get_home[0][order])
 }
 
-// The last row of a partial weave. `parent` is where the step before it is, in the layer above. A
-// clash is a row whose family the lead has already rung, and it costs a repeat for every lead.
-data Step { order: Int, change: Change, parent: Int, clashes: Int, cost: Int }
-
-// Goes down the line a row at a time, and keeps up to `width` partial weaves.
+// Goes down the line a row at a time, and keeps up to `width` partial weaves. A step's `repeats`
+// counts the rows whose family this lead has already rung, and each costs a repeat in every lead.
 fn Search.weave_from(self, start: Int, width: Int) -> Proposal {
   family_of = families(start)
   var layers: List<List<Step>> = [
-    [Step { order: start, change: :all_cross, parent: 0, clashes: 0, cost: 0 }],
+    [Step { order: start, change: :all_cross, parent: 0, repeats: 0, cost: 0 }],
   ]
   var heard_by = List.filled(order_count, -1)
   for _ in 1..@choices.size {
@@ -118,7 +121,7 @@ fn Search.weave_from(self, start: Int, width: Int) -> Proposal {
     lead = changes_to(tip, layers)
     join_cost = @awkwardness[Int(tip.change)][Int(lead[0])]
     flaws = Flaws {
-      repeats: lead_count * tip.clashes,
+      repeats: lead_count * tip.repeats,
       leads_short_of_six: 6 - lead_count,
       cost: lead_count * tip.cost + (lead_count - 1) * join_cost,
     }
@@ -142,19 +145,14 @@ fn Search.next_steps(
   var steps = List<Step>()
   for parent, from in layers[row] {
     mark = parent * @choices.size + row
-    var position = parent
-    for _, layer in reverse layers {
-      heard_by[family_of[layer[position].order]] = mark
-      position = layer[position].parent
-    }
-
+    walk_back(layers, parent, step => { heard_by[family_of[step.order]] = mark })
     for Choice { change, whim } in @choices[row] {
       order = order_after(from.order, change)
       if not @can_get_home[row + 1][order] { continue }
-      is_clash = heard_by[family_of[order]] == mark and not is_lead_end
-      clashes = from.clashes + (if is_clash { 1 } else { 0 })
+      is_repeat = heard_by[family_of[order]] == mark and not is_lead_end
+      repeats = from.repeats + (if is_repeat { 1 } else { 0 })
       awkwardness = if row == 0 { 0 } else { @awkwardness[Int(from.change)][Int(change)] }
-      steps.push(Step { order, change, parent, clashes, cost: from.cost + awkwardness + whim })
+      steps.push(Step { order, change, parent, repeats, cost: from.cost + awkwardness + whim })
     }
   }
 
@@ -164,7 +162,7 @@ fn Search.next_steps(
 // If there are too many steps, this keeps the best, and for variety just one for each order.
 fn thinned(take steps: List<Step>, width: Int) -> List<Step> {
   if steps.size <= width { return steps }
-  steps.sort_with((a, b) => a.clashes < b.clashes or (a.clashes == b.clashes and a.cost < b.cost))
+  steps.sort_with((a, b) => a.repeats < b.repeats or (a.repeats == b.repeats and a.cost < b.cost))
   var kept = List<Step>()
   for step in steps {
     if kept.size == width { break }
@@ -172,15 +170,4 @@ fn thinned(take steps: List<Step>, width: Int) -> List<Step> {
   }
 
   kept
-}
-
-// The changes that lead to a step which is just below the last layer.
-fn changes_to(tip: Step, layers: [List<Step>]) -> List<Change> {
-  var changes = List<Change>(), step = tip
-  for _, layer in reverse layers {
-    changes.push(step.change)
-    step = layer[step.parent]
-  }
-
-  changes.reversed()
 }

@@ -3,7 +3,13 @@
 // It goes down the line a row at a time, and keeps the best way that it knows of reaching each
 // order. That never loses an order that can be reached, but it can walk into a repeat that another
 // way would have missed. So a flawed weave is tried again a few times, with more left to chance.
+//
+// Careful: a link holds no rows, so every link that has been shared depends on just what this
+// finds. That takes in each number here and in options.stet and texture.stet, the way that ties are
+// broken, the order of the changes and the numbering of the orders, and the order of the dice
+// rolls. link.tests checks that links open the rows that they always have.
 import random
+import ./layers { Step, changes_to, walk_back }
 import ./line { Line }
 import ./options { Options }
 import ./orders { order_after, order_count, rounds_order }
@@ -93,9 +99,6 @@ fn attempt(line: Line, options: Options, number: Int) -> Attempt {
   Attempt { best, ideal: search.ideal_flaws(last) }
 }
 
-// The last row of a partial weave. `parent` is where the step before it is, in the layer above.
-data Step { order: Int, change: Change, parent: Int, repeats: Int, cost: Int }
-
 type Search {
   // There's a layer for each row, with at most one step for each order.
   layers: List<List<Step>>,
@@ -127,7 +130,8 @@ fn Search.advance(edit self, allowed: [Change], may_finish: Bool = false) {
   var best: List<Step?> = List.filled(order_count, none)
   var heard_by = List.filled(order_count, -1)
   for parent, from in @layers[depth] {
-    @mark_history(parent, edit heard_by)
+    // Each partial weave writes its own position at the orders that it has rung.
+    walk_back(@layers, parent, step => { heard_by[step.order] = parent })
     for i, change in allowed {
       order = order_after(from.order, change)
       is_repeat = heard_by[order] == parent and not (may_finish and order == rounds_order)
@@ -141,29 +145,13 @@ fn Search.advance(edit self, allowed: [Change], may_finish: Bool = false) {
   @layers.push(best.filter_map(step => step))
 }
 
-// Writes `tip`, which is a position in the last layer, at each order that its weave has rung.
-fn Search.mark_history(self, tip: Int, edit heard_by: [Int]) {
-  var position = tip
-  for _, layer in reverse @layers {
-    heard_by[layer[position].order] = tip
-    position = layer[position].parent
-  }
-}
-
 fn Search.best_so_far(self) -> Proposal {
   last = @layers.size - 1
   tip = @layers[last].min_by(step => (step.repeats, step.order != rounds_order, step.cost))
     else panic("every step of a line has a change")
 
-  var changes = List<Change>(), step = tip
-  for depth in reverse 0..last {
-    changes.push(step.change)
-    step = @layers[depth][step.parent]
-  }
-
-  changes.reverse()
   flaws = Flaws { repeats: tip.repeats, is_unfinished: tip.order != rounds_order, length: last }
-  Proposal { changes, flaws }
+  Proposal { changes: changes_to(tip, @layers[..last]), flaws }
 }
 
 // No repeats, and home in the first row from the line's last in which rounds can be reached at all.
