@@ -159,7 +159,7 @@ view WeaveSettings() {
       is_on={@options.is_tenor_behind}
       on.flip={studio.set_is_tenor_behind(value)}
     />
-    <button disabled={studio.current.drawing.size <= 1} on.click={studio.weave_again()}>
+    <button disabled={not studio.current.has_steps()} on.click={studio.weave_again()}>
       <Icon name={icons.shuffle}/>"Weave again"
     </button>
     <Switch

@@ -1,5 +1,5 @@
 // A design is everything that someone chooses. The plait follows from it, and is always the same.
-import ./line { snap, snapping_keeps_a_step }
+import ./line { has_steps, snap, snapping_keeps_a_step }
 import ./method
 import ./options { Options }
 import ./plait { Plait }
@@ -13,17 +13,19 @@ pub type Form = once | searched_lead | given_lead(List<Change>)
 // Only the search can keep the tenor behind, since a given lead is rung just as it is.
 pub fn Form.suits(self, drawing: Drawing, options: Options) -> Bool {
   :given_lead(lead) = self else return true
-  drawing.size >= 2 and snap(drawing).fits(lead) and not options.is_tenor_behind
+  has_steps(drawing) and snap(drawing).fits(lead) and not options.is_tenor_behind
 }
 
 pub data Design { drawing: Drawing = [], options: Options = Options {}, form: Form = :once }
   where form.suits(drawing, options)
 
+pub fn Design.has_steps(self) -> Bool { has_steps(@drawing) }
+
 pub fn Design.is_method(self) -> Bool { @form is not :once }
 
 // The number of changes in a lead, if the line is repeated and there's anything to repeat.
 pub fn Design.lead_length(self) -> Int? {
-  if @is_method() and @drawing.size >= 2 { @drawing.size - 1 } else { none }
+  if @is_method() and @has_steps() { @drawing.size - 1 } else { none }
 }
 
 // Any real change hands a given lead back to the search.

@@ -7,6 +7,10 @@ pub fn is_legal_step(from: Place, to: Place) -> Bool {
   (to - from).abs() <= 1
 }
 
+// Whether a drawing or a line has at least two rows. One row only picks a bell, so until there's a
+// step there's nothing to weave or repeat, and no line for a stroke to spoil.
+pub fn has_steps(places: [Place]) -> Bool { places.size >= 2 }
+
 // The bell's place in each row, from the first.
 pub type Line { pub readonly places: List<Place> }
   claim @places.size >= 1

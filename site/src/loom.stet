@@ -60,7 +60,7 @@ pub view Loom() {
     if studio.current.lead_length() is some(length) {
       <div class="later-leads" style.--from={sheet.height(length + 1)}></div>
     }
-    if studio.line.size <= 1 {
+    if not studio.draft.has_steps() {
       <p class="invitation">"Take hold of a bell, and drag a zigzag down the page."</p>
     }
   </div>

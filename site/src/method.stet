@@ -11,7 +11,7 @@
 // rolls. link.tests checks that links open the rows that they always have.
 import random
 import ./layers { Step, changes_to, walk_back }
-import ./line { Line }
+import ./line { Line, has_steps }
 import ./options { Options }
 import ./orders { families, order_after, order_count, rounds_order }
 import ./row { Change }
@@ -37,7 +37,7 @@ fn Flaws.lead_count(self) -> Int { 6 - @leads_short_of_six }
 data Proposal { start: Int, lead: List<Change>, flaws: Flaws }
 
 pub fn propose_lead(line: Line, options: Options) -> List<Change> {
-  if line.places.size == 1 { [] } else { best_proposal(line, options).lead }
+  if has_steps(line.places) { best_proposal(line, options).lead } else { [] }
 }
 
 fn best_proposal(line: Line, options: Options) -> Proposal {

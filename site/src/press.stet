@@ -1,5 +1,6 @@
 // What comes of pressing a pointer on the sheet. This file alone decides whether a press draws.
 import ./design { Design }
+import ./line { has_steps }
 import ./row { Place }
 import ./sheet
 import ./stroke { Point, Stroke }
@@ -34,9 +35,9 @@ pub fn Presses.put_down(edit self, id: Int, pointer: Pointer, point: Point, desi
 }
 
 // A swipe can look just like a stroke, so only where a finger comes down says whether it draws.
-// It does from the bells, the first row or the line, and from anywhere until there's a line.
+// It does from the bells, the first row or the line, and from anywhere until that has a step.
 pub fn lets_finger_draw(line: [Place], start: Point) -> Bool {
-  line.size <= 1 or start.row() == 0 or sheet.is_near_strand(line, start, finger_reach)
+  not has_steps(line) or start.row() == 0 or sheet.is_near_strand(line, start, finger_reach)
 }
 
 // Whatever the pointer, only a method's first lead is drawn on.

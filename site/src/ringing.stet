@@ -56,7 +56,7 @@ pub fn start_or_stop() {
 
 // The pause lets the other five be woven in first.
 pub fn ring_new_line(should_follow: Bool = true) {
-  if not @rings_new_lines or studio.current.drawing.size <= 1 { return }
+  if not @rings_new_lines or not studio.current.has_steps() { return }
   _ = Speaker.wake(@voice)
   @is_following = should_follow
   ring(700ms)

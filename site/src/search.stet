@@ -10,7 +10,7 @@
 // rolls. link.tests checks that links open the rows that they always have.
 import random
 import ./layers { Step, changes_to, walk_back }
-import ./line { Line }
+import ./line { Line, has_steps }
 import ./options { Options }
 import ./orders { order_after, order_count, rounds_order }
 import ./plait { Plait }
@@ -69,7 +69,7 @@ data Proposal { changes: List<Change>, flaws: Flaws }
 data Attempt { best: Proposal, ideal: Flaws }
 
 fn propose(line: Line, options: Options) -> List<Change> {
-  if line.places.size == 1 { return [] }
+  if not has_steps(line.places) { return [] }
   first = attempt(line, options, 0)
   var best = first.best
   for number in 1..max_attempts(line, options) {

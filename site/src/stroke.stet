@@ -1,6 +1,6 @@
 // A stroke is one movement of the pen, from when it's put down. It turns into a place for each row
 // that it passes. Those places needn't be legal, since snapping comes afterward.
-import ./line { snap }
+import ./line { has_steps, snap }
 import ./row { Bell, Place, bell_count }
 
 // Rounds and then sixty changes, which is the length of a plain course of Plain Bob.
@@ -106,7 +106,7 @@ pub fn Stroke.drawn_over(self, before: Drawing) -> Drawing {
   }
 
   first_row = @start().row()
-  if first_row == 0 and @tip().row() == 0 and before.size > 1 { return before }
+  if first_row == 0 and @tip().row() == 0 and has_steps(before) { return before }
 
   var places: List<Place> = if first_row == 0 { [] } else { before }
   marks = @marks()

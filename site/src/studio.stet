@@ -80,7 +80,7 @@ pub fn set_is_method(is_method: Bool) {
 fn set_options(options: Options) { change_to(@current.revised(@current.drawing, options)) }
 
 pub fn weave_again() {
-  if @current.drawing.size <= 1 { return }
+  if not @current.has_steps() { return }
   miss_count = @misses.get(@current) else 0
   match @current.rewoven(misses: miss_count) {
     some(design) => change_to(design)

@@ -8,7 +8,7 @@ pub type Mood = good | flawed | neutral
 pub data Remark { mood: Mood, text: Text }
 
 pub fn remarks(design: Design, plait: Plait) -> List<Remark> {
-  var found: List<Remark> = if design.drawing.size <= 1 {
+  var found: List<Remark> = if not design.has_steps() {
     [Remark { mood: :neutral, text: "There’s nothing to weave until a line is drawn." }]
   } else {
     [on_finish(design, plait), on_repeats(plait)]
