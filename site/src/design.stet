@@ -39,19 +39,31 @@ pub fn Design.revised(self, drawing: Drawing, options: Options) -> Design {
   }
 
   if drawing == @drawing and options == @options { return self }
-  Design { drawing, options, form: @searched_form() }
+  Design { drawing, options, form: searched_form(@is_method()) }
 }
 
 // The first weave of a new line, with the same texture and switches.
 pub fn Design.restarted(self, drawing: Drawing) -> Design {
-  claim result.drawing == drawing and result.options == Options { ..@options, variation: 0 }
+  claim result.drawing == drawing and result.options == Options { ..@options, weave_number: 0 }
   claim result.is_method() == @is_method() and result.form is not :given_lead(_)
 
-  Design { drawing, options: Options { ..@options, variation: 0 }, form: @searched_form() }
+  Design {
+    drawing,
+    options: Options { ..@options, weave_number: 0 },
+    form: searched_form(@is_method()),
+  }
 }
 
-fn Design.searched_form(self) -> Form {
-  if @is_method() { :searched_lead } else { :once }
+// The same line and options, rung once or repeated as a method whose lead is searched for.
+pub fn Design.with_is_method(self, is_method: Bool) -> Design {
+  claim result.drawing == @drawing and result.options == @options
+  claim result.is_method() == is_method and result.form is not :given_lead(_)
+
+  Design { ..self, form: searched_form(is_method) }
+}
+
+fn searched_form(is_method: Bool) -> Form {
+  if is_method { :searched_lead } else { :once }
 }
 
 // The bell whose line is drawn.
@@ -157,8 +169,8 @@ pub fn Design.shortened(self) -> Drawing {
   @drawing[..max(@drawing.size - 1, 0)]
 }
 
-// With two bells held there are fewer weaves, so more of the variations come out the same.
-fn Design.variations_to_try(self) -> u16 {
+// With two bells held there are fewer weaves, so more of the numbers give the same one.
+fn Design.weaves_to_try(self) -> u16 {
   if @options.holds_two_bells(@bell()) { 12 } else { 6 }
 }
 
@@ -168,7 +180,7 @@ pub fn Design.rewoven(self, misses: u16 = 0) -> Design? {
   claim if result is some(other) {
     (before, after) = (@plait(), other.plait())
     other.drawing == @drawing
-      and other.options == Options { ..@options, variation: other.options.variation }
+      and other.options == Options { ..@options, weave_number: other.options.weave_number }
       and other.is_method() == @is_method()
       and after != before
       and after.repeat_count() <= before.repeat_count()
@@ -180,10 +192,12 @@ pub fn Design.rewoven(self, misses: u16 = 0) -> Design? {
   }
 
   plait = @plait()
-  var variation = @options.variation +% misses *% @variations_to_try()
-  for _ in 0..@variations_to_try() {
-    variation = variation +% 1
-    other = @revised(@drawing, Options { ..@options, variation })
+
+  // The numbers go round in a circle. After 65,535 comes 0, so that no link is a dead end.
+  var weave_number = @options.weave_number +% misses *% @weaves_to_try()
+  for _ in 0..@weaves_to_try() {
+    weave_number = weave_number +% 1
+    other = @revised(@drawing, Options { ..@options, weave_number })
     rival = other.plait()
     if rival != plait and @is_as_good(rival, plait) { return other }
   }
@@ -217,16 +231,16 @@ test "an arrow key's row needs no snapping, and moves none of the line above it"
   expect after.line()[..drawing.size] == before.line() and after.slips() == before.slips()
 }
 
-test "weaving again passes over a variation that would add a repeat" {
-  design = Design { drawing: List.filled(25, 1), options: Options { variation: 1 } }
-  expect Design { ..design, options: Options { variation: 2 } }.plait().repeat_count() == 1
+test "weaving again passes over a weave that would add a repeat" {
+  design = Design { drawing: List.filled(25, 1), options: Options { weave_number: 1 } }
+  expect Design { ..design, options: Options { weave_number: 2 } }.plait().repeat_count() == 1
   expect design.rewoven()?.plait().repeat_count() == 0
 }
 
-test "weaving again passes over a variation that would add a row" {
-  design = Design { drawing: [1, 2, 3, 2, 3, 2, 3, 4], options: Options { variation: 5 } }
+test "weaving again passes over a weave that would add a row" {
+  design = Design { drawing: [1, 2, 3, 2, 3, 2, 3, 4], options: Options { weave_number: 5 } }
   expect design.plait().rows.size == 11
-  expect Design { ..design, options: Options { variation: 6 } }.plait().rows.size == 12
+  expect Design { ..design, options: Options { weave_number: 6 } }.plait().rows.size == 12
   expect design.rewoven()?.plait().rows.size == 11
 }
 
@@ -236,13 +250,13 @@ test "a method of fewer than two rows has nothing to repeat" {
   expect design.rewoven() is none
 }
 
-test "weaving a method again gives up no lead, even where some variations would" {
+test "weaving a method again gives up no lead, even where some weaves would" {
   set_time_limit(2m)
   digits = "6555666666665566666666656665445666666665544434343444322344434"
   drawing: Drawing = digits.bytes.map(digit => Place(Int(digit) - '1'))
   designs = List.filled_by(8, number => Design {
     drawing,
-    options: Options { variation: u16(number) },
+    options: Options { weave_number: u16(number) },
     form: :searched_lead,
   })
 

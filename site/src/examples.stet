@@ -25,7 +25,7 @@ pub fn Example.applied_to(self, design: Design) -> Design {
     texture: design.options.texture,
     brings_home: design.options.brings_home,
     is_tenor_behind: design.options.is_tenor_behind and self != :plain_bob,
-    variation: 0,
+    weave_number: 0,
   }
 
   claim result.is_method() == (design.is_method() or self == :plain_bob)

@@ -18,7 +18,7 @@ test "an example resets the weave's number and keeps the settings, but for Plain
 ) {
   picked = example.applied_to(design)
   is_tenor_behind = design.options.is_tenor_behind and example != :plain_bob
-  expect picked.options == Options { ..design.options, is_tenor_behind, variation: 0 }
+  expect picked.options == Options { ..design.options, is_tenor_behind, weave_number: 0 }
   expect picked.is_method() == (design.is_method() or example == :plain_bob)
 }
 

@@ -8,9 +8,9 @@ import ./stroke { Drawing }
 import ./texture { Texture }
 
 pub fn write(design: Design) -> Text {
-  Options { texture, variation, brings_home, is_tenor_behind } = design.options
+  Options { texture, weave_number, brings_home, is_tenor_behind } = design.options
   places = design.drawing.map(place => "{place + 1}").join("")
-  var code = "{places}-{texture.name}-{variation}-{if brings_home { "home" } else { "open" }}"
+  var code = "{places}-{texture.name}-{weave_number}-{if brings_home { "home" } else { "open" }}"
   if is_tenor_behind { code.add("-tenor") }
   match design.form {
     :once => code
@@ -21,11 +21,11 @@ pub fn write(design: Design) -> Text {
 
 pub fn read(code: Str) -> Design? {
   parts = code.split('-').list()
-  [places, texture, variation, ending, ..] = parts else return none
+  [places, texture, weave_number, ending, ..] = parts else return none
   if ending != "home" and ending != "open" { return none }
   options = Options {
     texture: try Texture.from_name(texture),
-    variation: try u16.of(try variation.to_int()),
+    weave_number: try u16.of(try weave_number.to_int()),
     brings_home: ending == "home",
     is_tenor_behind: parts.get(4) == "tenor",
   }
@@ -57,7 +57,7 @@ pub fn read_drawing(digits: Str) -> Drawing? {
   Drawing.of(places)
 }
 
-expect write(Design { drawing: [1, 2, 5], options: Options { texture: :calm, variation: 3 } })
+expect write(Design { drawing: [1, 2, 5], options: Options { texture: :calm, weave_number: 3 } })
   == "236-calm-3-home"
 
 test "a design reads back as it was written" (design: Design) {

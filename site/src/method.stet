@@ -85,7 +85,7 @@ type Search {
 
 fn Search.new(line: Line, options: Options) -> Search {
   last = line.places.size - 1
-  var dice = random.new(options.variation), choices = List.filled(last, List<Choice>())
+  var dice = random.new(options.weave_number), choices = List.filled(last, List<Choice>())
   var can_get_home = List.filled(line.places.size, List.filled(order_count, false))
   can_get_home[last][rounds_order] = true
   for row in reverse 0..last {

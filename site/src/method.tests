@@ -10,8 +10,8 @@ fn outcome(line: Line, options: Options) -> (Int, Int, Int) {
   ((course.rows.size - 1) / (line.places.size - 1), course.rows.size, course.repeat_count())
 }
 
-test "known lines give their best courses, in every texture and variation" {
-  options = Options { texture: Texture.all[each(0..3)], variation: u16(each(0..4)) }
+test "known lines give their best courses, in every texture and several weaves" {
+  options = Options { texture: Texture.all[each(0..3)], weave_number: u16(each(0..4)) }
   expect outcome(line_of("12"), options) == (2, 3, 0)
   expect outcome(line_of("121"), options) == (4, 9, 0)
   expect outcome(line_of("123"), options) == (6, 13, 0)
@@ -22,8 +22,8 @@ test "known lines give their best courses, in every texture and variation" {
   expect outcome(line_of("1212343456566565434321211"), options) == (6, 145, 0)
 }
 
-test "known lines give their best courses with the tenor behind, in every texture and variation" {
-  plain = Options { texture: Texture.all[each(0..3)], variation: u16(each(0..4)) }
+test "known lines give their best courses with the tenor behind, in every texture and several weaves" {
+  plain = Options { texture: Texture.all[each(0..3)], weave_number: u16(each(0..4)) }
   options = Options { ..plain, is_tenor_behind: true }
   expect outcome(line_of("12345543211"), options) == (4, 41, 0)
   expect outcome(line_of("121"), options) == (3, 7, 0)
@@ -87,8 +87,8 @@ test "every line of up to five rows gets the best of all its leads" {
     best = leads.map(lead => flaws_of(lead, texture)).min() else panic("no lead")
     expect flaws_of(propose_lead(line, options), texture) == best
 
-    // Another variation may stray from the texture, but gives up nothing else.
-    varied = propose_lead(line, Options { ..options, variation: u16(number + 1) })
+    // Another weave may stray from the texture, but gives up nothing else.
+    varied = propose_lead(line, Options { ..options, weave_number: u16(number + 1) })
     expect Flaws { ..flaws_of(varied, texture), cost: best.cost } == best
   }
 }
@@ -122,7 +122,7 @@ test "long wandering lines get no repeat, and most get six leads" {
   set_time_limit(2m)
   var full_count = 0
   for seed in 0..30 {
-    options = Options { texture: Texture.all[seed % 3], variation: u16(seed) }
+    options = Options { texture: Texture.all[seed % 3], weave_number: u16(seed) }
     (leads, _, repeats) = outcome(wander(seed, 61, from: seed % 6), options)
     expect repeats == 0
     if leads == 6 { full_count += 1 }

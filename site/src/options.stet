@@ -5,9 +5,9 @@ import ./texture { Texture }
 pub data Options {
   texture: Texture = :flowing,
 
-  // Variation 0 follows the texture strictly, and each of the others is a different roll of the
-  // dice.
-  variation: u16 = 0,
+  // Weave 0 is the first, and follows the texture strictly. Each of the others is a different roll
+  // of the dice.
+  weave_number: u16 = 0,
 
   // Whether rows may be added after the line's end, so as to finish in rounds.
   brings_home: Bool = true,
@@ -24,5 +24,5 @@ pub fn Options.holds_two_bells(self, drawn_bell: Bell?) -> Bool {
 
 // The most that chance adds to the cost of a change.
 pub fn Options.max_whim(self) -> Int {
-  if @variation == 0 { 0 } else { 14 }
+  if @weave_number == 0 { 0 } else { 14 }
 }

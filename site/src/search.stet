@@ -117,7 +117,7 @@ fn Search.new(options: Options, attempt_number: Int) -> Search {
     layers: [[start]],
     awkwardness: options.texture.awkwardness_table(),
     max_whim: options.max_whim() + 8 * attempt_number,
-    dice: random.stream(options.variation, attempt_number),
+    dice: random.stream(options.weave_number, attempt_number),
   }
 }
 

@@ -79,7 +79,7 @@ test "a later attempt steps around a repeat that the first one walks into" {
 
 test "long wandering lines come round with no repeats" {
   for seed in 0..30 {
-    options = Options { texture: Texture.all[seed % 3], variation: u16(seed) }
+    options = Options { texture: Texture.all[seed % 3], weave_number: u16(seed) }
     plait = weave(wander(seed, 61), options)
     expect plait.comes_round() and plait.repeat_count() == 0
     expect plait.rows.size <= 61 + max_added_rows
@@ -314,7 +314,7 @@ test "allowing added rows never costs a repeat, or lengthens a plait that was as
   var home_count = 0
   for seed in 0..120 {
     line = there_and_back(if seed % 2 == 0 { linger(seed) } else { wander(seed, 3 + seed % 11) })
-    options = Options { texture: Texture.all[seed % 3], variation: u16(seed % 5) }
+    options = Options { texture: Texture.all[seed % 3], weave_number: u16(seed % 5) }
     (on, off) = (weave(line, options), weave(line, Options { ..options, brings_home: false }))
     expect on.repeat_count() <= off.repeat_count()
     if off.comes_round() and on.repeat_count() == off.repeat_count() {

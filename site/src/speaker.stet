@@ -22,7 +22,7 @@ pub port Speaker {
 }
 
 // The page's timers are unsteady, so each strike is booked this far ahead on the audio clock.
-const lead = 70ms
+const head_start = 70ms
 
 // When to sound a strike. It keeps exact time with the last one, unless the two clocks have drifted
 // apart. If the page was held up, the beat starts afresh. If the sound is behind, it hurries a
@@ -36,10 +36,10 @@ fn strike_time(now: Duration, last_time: Duration, gap: Duration?) -> Duration? 
 
   claim if result is none { gap is some(rest) and last_time + rest.abs() > now + 1s }
 
-  rest = gap else return now + lead
+  rest = gap else return now + head_start
   in_time = last_time + rest
-  if in_time < now { return now + lead }
-  if in_time <= now + lead * 3 { return in_time }
+  if in_time < now { return now + head_start }
+  if in_time <= now + head_start * 3 { return in_time }
   hurried = last_time + (rest - rest / 10)
   if hurried <= now + 1s { max(hurried, now) } else { none }
 }
@@ -115,8 +115,8 @@ action resume(context: AudioContext) {
 // it.
 expect strike_time(10.22s, 10s, 250ms) == 10.25s
 expect strike_time(10.15s, 10s, 250ms) == 10.25s
-expect strike_time(11s, 10s, 250ms) == 11s + lead
-expect strike_time(10.1s, 10s, none) == 10.1s + lead
+expect strike_time(11s, 10s, 250ms) == 11s + head_start
+expect strike_time(10.1s, 10s, none) == 10.1s + head_start
 
 // Sound that has fallen behind catches up a little at a time.
 expect strike_time(10s, 10.07s, 250ms) == 10.295s

@@ -12,6 +12,7 @@ pub var current: Design = welcome
 var history = undo.History<Design>.new()
 
 // How often "Weave again" has found nothing for a design. That's no part of its link or its Undo.
+// The count wraps, as the weaves' numbers do.
 var misses = Map<Design, u16>()
 
 pub live plait = @current.plait()
@@ -73,9 +74,7 @@ pub fn set_is_tenor_behind(is_tenor_behind: Bool) {
   set_options(Options { ..@current.options, is_tenor_behind })
 }
 
-pub fn set_is_method(is_method: Bool) {
-  change_to(Design { ..@current, form: if is_method { :searched_lead } else { :once } })
-}
+pub fn set_is_method(is_method: Bool) { change_to(@current.with_is_method(is_method)) }
 
 fn set_options(options: Options) { change_to(@current.revised(@current.drawing, options)) }
 
