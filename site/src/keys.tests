@@ -18,6 +18,14 @@ test "a digit starts a line, and the arrows draw it and rub it out" {
   expect rows(tab) == ["123456"]
 }
 
+test "README.md's first line can be drawn and rung with the keys" {
+  tab = open_tab("/?plait=1234566543211-flowing-0-home")
+  tab.click("Ring it")
+  press_all(tab, "1 right right right space")
+  expect knotted_path(tab, 1) == [1, 2, 3, 4] and rows(tab).size == 7 and rows(tab)[6] == "123456"
+  expect tab.is_visible("Stop")
+}
+
 test "on an empty sheet, the arrows start bell 1's line" {
   tab = open_tab("/")
   tab.click("Clear")
